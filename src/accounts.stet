@@ -1,0 +1,27 @@
+// Administrators add accounts, and hand out their tokens.
+import error
+import json { Json }
+import server/auth
+import server/db { Tx }
+import server/http { Staff }
+import server/verbs { Verbs }
+import ./access { Role }
+import ./names { Name }
+
+pub fn add_routes(edit router: http.Router<Text>) { router.change("POST /accounts", add_account) }
+
+data NewAccount is Json { name: Name, role: Role }
+
+fn add_account(admin: Staff<Text>, edit tx: Tx, new: NewAccount) -> http.Response {
+  token = auth.new_token()
+  added = tx.execute_and_count("""
+    insert into {access.accounts_for_admin(admin)} (name, role, token_hash)
+    values ({new.name}, {new.role}, {token.hash})
+    on conflict (name) do nothing
+    """)
+  if added == 0 {
+    fail error.conflict("an account already has that name", code: "name_taken")
+  }
+
+  http.json(201, json.encode(new)).with_token("token", token)
+}
