@@ -37,6 +37,7 @@ pub fn sign_in(request: http.SignInRequest, admin_token: keys.Key) -> auth.SignI
 }
 
 // ## Tables
+// Anyone who is signed in may read the whole repository.
 
 pub type Accounts {}
 pub data Account is Row { id: Int, name: Text }
@@ -46,6 +47,21 @@ Accounts is tables.Unowned {
   Public = Account
 }
 
+pub fn accounts() -> sql.Rows<Account> { Accounts.readable() }
+
 pub fn accounts_for_admin(admin: Staff<Text>) -> sql.Writable<Accounts, sql.Everyone> {
   Accounts.whole().for_staff(admin)
+}
+
+pub type Packages {}
+
+Packages is tables.Shared {
+  name = "package"
+  fixed = ["name"]
+}
+
+pub fn packages() -> sql.Rows<Packages> { Packages.rows().read_only() }
+
+pub fn packages_for_admin(_: Staff<Text>) -> sql.Writable<Packages, sql.Everyone> {
+  Packages.rows()
 }

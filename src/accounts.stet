@@ -8,7 +8,10 @@ import server/verbs { Verbs }
 import ./access { Role }
 import ./names { Name }
 
-pub fn add_routes(edit router: http.Router<Text>) { router.change("POST /accounts", add_account) }
+pub fn add_routes(edit router: http.Router<Text>) {
+  router.change("POST /accounts", add_account)
+  router.change("POST /accounts/:name/token", replace_token)
+}
 
 data NewAccount is Json { name: Name, role: Role }
 
@@ -24,4 +27,13 @@ fn add_account(admin: Staff<Text>, edit tx: Tx, new: NewAccount) -> http.Respons
   }
 
   http.json(201, json.encode(new)).with_token("token", token)
+}
+
+// The account's last token stops working.
+fn replace_token(admin: Staff<Text>, edit tx: Tx, name: Name) -> http.Response {
+  token = auth.new_token()
+  tx.must_change(
+    "update {access.accounts_for_admin(admin)} set token_hash = {token.hash} where name = {name}"
+  )
+  http.json_with_token(201, "token", token)
 }

@@ -19,5 +19,14 @@ pub Migrations is db.Schema {
         insert into account (name, role) values ('admin', 'administrator')
         """,
     ),
+    db.step(
+      "create_package",
+      """
+        create table package (
+          id bigserial primary key,
+          name text not null unique,
+          maintainer_id bigint not null references account)
+        """,
+    ),
   ]
 }

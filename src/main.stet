@@ -12,11 +12,13 @@ import server/http
 import ./access { Role }
 import ./accounts
 import ./database
+import ./packages
 
 fn add_routes(edit router: http.Router<Text>) {
   // No write can take effect twice, so a client may simply send one again.
   router.ignore_idempotency_keys()
   accounts.add_routes(edit router)
+  packages.add_routes(edit router)
   router.health("/healthz", () => true)
 }
 
