@@ -1,0 +1,28 @@
+// One version of a package, and how it relates to other packages.
+import ./versions { Range, Version }
+
+// What a release requires or conflicts with. `name` is a package's name or a virtual one.
+pub data Relation { name: Text, range: Range = Range {} }
+
+pub data Release {
+  name: Text,
+  version: Version,
+  requires: List<Relation> = [],
+  conflicts: List<Relation> = [],
+  provides: Set<Text> = Set(),
+}
+
+// Whether this release meets that requirement, or is what that conflict is with. A provided name
+// has no version, so it matches any range.
+pub fn Release.matches(self, relation: Relation) -> Bool {
+  @provides.has(relation.name) or (@name == relation.name and relation.range.has(@version))
+}
+
+// Such as "lib 1.4.0".
+pub fn Release.label(self) -> Text { "{@name} {@version}" }
+
+// Such as "lib >= 1.2.0 and < 2.0.0".
+pub fn Relation.label(self) -> Text {
+  bounds = @range.bounds_in_words()
+  if bounds.is_empty() { copy @name } else { "{@name} {bounds.join(" and ")}" }
+}
