@@ -1,12 +1,15 @@
 // Who is calling, and which rows they may reach. A statement takes each table from one of these
 // functions.
 
+import error
 import json { Json }
 import keys
 import sql { Row }
 import server/auth
-import server/http { Staff }
+import server/db { Tx }
+import server/http { SignedIn, Staff }
 import server/tables
+import ./failures
 
 // ## Callers
 
@@ -34,6 +37,10 @@ pub fn sign_in(request: http.SignInRequest, admin_token: keys.Key) -> auth.SignI
     owner = Accounts.whole().find_by_token<TokenOwner>("token_hash", hash) else return :unknown
     :found("{owner.id}", Int(owner.role))
   })
+}
+
+fn account_id(caller: SignedIn<Text>) -> Int {
+  caller.id.to_int() else panic("sign_in names a caller by their account's id")
 }
 
 // ## Tables
@@ -64,4 +71,47 @@ pub fn packages() -> sql.Rows<Packages> { Packages.rows().read_only() }
 
 pub fn packages_for_admin(_: Staff<Text>) -> sql.Writable<Packages, sql.Everyone> {
   Packages.rows()
+}
+
+// A package that the caller maintains, and that can't be reassigned until the transaction ends.
+pub check OwnPackage { pub readonly id: Int, pub readonly maintainer_id: Int }
+
+data Ownership is Row { id: Int, maintainer_id: Int }
+
+// Fails with 404 if there's no such package, or 403 if it's someone else's.
+pub fn lock_own_package(edit tx: Tx, caller: SignedIn<Text>, name: Str) -> OwnPackage {
+  found = tx.one<Ownership>("select * from {Packages.rows()} where name = {name} for share")
+    else fail failures.about(
+      name,
+      error.new(404, "there's no such package", code: "no_such_package"),
+    )
+  if found.maintainer_id != account_id(caller) {
+    fail failures.about(name, error.forbidden("you don't maintain that package", code: "not_yours"))
+  }
+
+  OwnPackage { id: found.id, maintainer_id: found.maintainer_id }
+}
+
+pub type Versions {}
+
+Versions is tables.Shared {
+  name = "version"
+  fixed = ["package_id", "number", "uploaded_by"]
+}
+
+pub fn versions() -> sql.Rows<Versions> { Versions.rows().read_only() }
+
+pub fn uploads(package: OwnPackage) -> sql.Writable<Versions, sql.Everyone> {
+  Versions.rows().restrict_to("package_id = {package.id} and area = 'testing'")
+}
+
+pub type Relations {}
+Relations is tables.Shared { name = "relation" }
+
+pub fn relations() -> sql.Rows<Relations> { Relations.rows().read_only() }
+
+pub fn uploaded_relations(package: OwnPackage) -> sql.Writable<Relations, sql.Everyone> {
+  Relations.rows().restrict_to("""
+    exists (select 1 from {uploads(package)} where version.id = relation.version_id)
+    """)
 }

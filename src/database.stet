@@ -1,5 +1,6 @@
 // The tables.
 import server/db
+import server/db_rules
 
 pub type Migrations {}
 
@@ -28,5 +29,31 @@ pub Migrations is db.Schema {
           maintainer_id bigint not null references account)
         """,
     ),
+    db.step(
+      "create_version",
+      """
+        create table version (
+          id bigserial primary key,
+          package_id bigint not null references package,
+          number text not null,
+          area text not null check (area in ('testing', 'stable', 'superseded')),
+          uploaded_by bigint not null references account,
+          uploaded_at timestamptz not null default now(),
+          unique (package_id, number));
+        create unique index one_stable_version on version (package_id) where area = 'stable';
+        create table relation (
+          version_id bigint not null references version,
+          kind text not null check (kind in ('requires', 'conflicts', 'provides')),
+          position bigint not null,
+          name text not null,
+          at_least text,
+          above text,
+          at_most text,
+          below text,
+          primary key (version_id, kind, position))
+        """,
+    ),
+    db_rules.on_update("relation_never_changes", "relation", "false"),
+    db_rules.on_delete("relation_is_never_deleted", "relation", "false"),
   ]
 }

@@ -12,13 +12,16 @@ import server/http
 import ./access { Role }
 import ./accounts
 import ./database
+import ./failures
 import ./packages
+import ./uploads
 
 fn add_routes(edit router: http.Router<Text>) {
   // No write can take effect twice, so a client may simply send one again.
   router.ignore_idempotency_keys()
   accounts.add_routes(edit router)
   packages.add_routes(edit router)
+  uploads.add_routes(edit router)
   router.health("/healthz", () => true)
 }
 
@@ -49,7 +52,7 @@ fn main() {
         port,
         http_config,
         request => access.sign_in(request, admin_token),
-        http.json_errors,
+        failures.respond,
         add_routes,
       )
     }

@@ -4,6 +4,7 @@ import keys { FakeKeys }
 import server/db { Schema }
 import server/scenarios { Reply, TestClient, anonymous, as_user }
 import server/test_db
+import ./notation
 
 with scenarios
 
@@ -86,5 +87,79 @@ test "packages are listed by name, a page at a time" {
     first = admin().get("/packages?limit=2")
     expect first.text_at("items.0.name") == "g++" and first.text_at("items.1.name") == "mail reader"
     expect admin().get("/packages?after={first.text_at("next")}").text_at("items.0.name") == "zlib"
+  })
+}
+
+// ## Uploads
+
+// `text` is written as notation.tests describes.
+fn upload(client: TestClient, text: Str) -> Reply {
+  release = notation.release(text)
+  body = json.object()
+    .put("version", release.version)
+    .put("requires", release.requires)
+    .put("conflicts", release.conflicts)
+    .put("provides", release.provides.keys())
+  client.post("/packages/{release.name}/versions", body.finish())
+}
+
+test "an upload goes to testing, and reads back as it was sent" {
+  with_server(() => {
+    (ann, bo) = (add_maintainer("ann"), add_maintainer("bo"))
+    _ = assign(admin(), "exim", "ann")
+    requires =
+      `[{"name":"tls","range":{"at_least":"3.0.0","below":"4.0.0"}},{"name":"libc","range":{}}]`
+    conflicts = `[{"name":"mail server","range":{"above":"1.0.0","at_most":"2.0.0"}}]`
+    relations =
+      `"requires":` + requires + `,"conflicts":` + conflicts + `,"provides":["mail server"]}`
+    expect ann.post("/packages/exim/versions", `{"version":"4.9",` + relations).status() == 201
+    expect bo.get("/packages/exim/versions/4.9.0").body
+      == `{"id":1,"package":"exim","version":"4.9.0","area":"testing","maintainer":"ann",`
+        + relations
+
+    expect bo.get("/packages/exim/versions/5").status() == 404
+    expect bo.get("/versions?area=testing&package=exim").text_at("items.0.version") == "4.9.0"
+    expect bo.get("/versions?area=stable").int_at("items.size") == 0
+    expect bo.get("/versions?package=tls").int_at("items.size") == 0
+  })
+}
+
+test "only a package's present maintainer uploads it" {
+  with_server(() => {
+    (ann, bo) = (add_maintainer("ann"), add_maintainer("bo"))
+    expect upload(ann, "lib 1").status() == 404
+    _ = assign(admin(), "lib", "ann")
+    expect upload(bo, "lib 1").status() == 403 and upload(admin(), "lib 1").status() == 403
+    expect upload(ann, "lib 1").status() == 201
+
+    _ = assign(admin(), "lib", "bo")
+    refusal = upload(ann, "lib 2")
+    expect refusal.text_at("code") == "not_yours" and refusal.text_at("package") == "lib"
+    expect upload(bo, "lib 2").status() == 201
+  })
+}
+
+test "a version can't be uploaded again, however it's spelled" {
+  with_server(() => {
+    _ = assign(admin(), "lib", "admin")
+    _ = upload(admin(), "lib 1, requires libc")
+    expect admin().post("/packages/lib/versions", `{"version":"01.0"}`).text_at("code")
+      == "version_taken"
+    expect admin().get("/packages/lib/versions/1").text_at("requires.0.name") == "libc"
+  })
+}
+
+test "a malformed upload is refused" {
+  with_server(() => {
+    _ = assign(admin(), "lib", "admin")
+    for body in [
+      `{"version":"one"}`,
+      `{"version":"1","requires":[{"name":""}]}`,
+      `{"version":"1","requires":[{"name":"libc","range":{"atleast":"2"}}]}`,
+      `{"version":"1","conflicts":[{"name":"libc","range":{"below":"2.x"}}]}`,
+      `{"version":"1","provides":["Mail"]}`,
+    ] {
+      expect admin().post("/packages/lib/versions", body).status() == 400
+    }
   })
 }

@@ -1,8 +1,13 @@
 // One version of a package, and how it relates to other packages.
+import json { Json }
+import sql { Row }
+import ./names { Name }
 import ./versions { Range, Version }
 
 // What a release requires or conflicts with. `name` is a package's name or a virtual one.
-pub data Relation { name: Text, range: Range = Range {} }
+pub data Relation { name: Name, range: Range = Range {} }
+pub Relation is Json
+pub Relation is Row
 
 pub data Release {
   name: Text,

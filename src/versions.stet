@@ -1,4 +1,6 @@
 // Version numbers, and ranges of them.
+import json { Json }
+import sql { Row }
 
 // Versions are ordered by their numbers from left to right, so 1.10.0 comes after 1.9.0.
 pub data Version { major: u64, minor: u64 = 0, patch: u64 = 0 }
@@ -31,6 +33,9 @@ pub data Range {
   at_most: Version? = none,
   below: Version? = none,
 }
+
+pub Range is Json
+pub Range is Row
 
 pub fn Range.has(self, version: Version) -> Bool {
   if @at_least is some(bound) and version < bound { return false }
