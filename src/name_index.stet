@@ -1,0 +1,66 @@
+// Finds packages by a name. Here and in the rest of the gate, a package is its position in a list
+// of releases.
+import ./releases { Release }
+
+pub type NameIndex { lists: Map<Text, List<Size>> = Map() }
+
+pub fn NameIndex.new() -> NameIndex {
+  claim every name: Text { result.under(name).is_empty() }
+
+  NameIndex {}
+}
+
+pub fn NameIndex.under(self, name: Str) -> [Size] { @lists.get(name) else return [] }
+
+pub fn NameIndex.add(edit self, name: Str, package: Size) {
+  claim @under(name) == (old self).under(name) + [package]
+  claim every other: Text { other == name or @under(other) == (old self).under(other) }
+
+  @lists.get_or_insert(name, []).push(package)
+}
+
+pub spec fn offers(release: Release, name: Str) -> Bool {
+  release.name == name or release.provides.has(name)
+}
+
+// Lists a package under its own name, and under those that it provides.
+pub fn NameIndex.add_offers(edit self, release: Release, package: Size) {
+  claim every name: Text {
+    every other: Size {
+      @under(name).has(other)
+        == ((old self).under(name).has(other) or (other == package and offers(release, name)))
+    }
+  }
+
+  @add(release.name, package)
+  for provided in release.provides {
+    invariant every name: Text {
+      every other: Size {
+        @under(name).has(other)
+          == ((old self).under(name).has(other)
+            or (other == package
+              and (name == release.name or (release.provides.has(name) and not _rest.has(name)))))
+      }
+    }
+
+    @add(provided, package)
+  }
+}
+
+pub fn of_offers(stable: [Release], packages: [Size]) -> NameIndex {
+  proved require every package in packages { package < stable.size }
+  claim every name: Text {
+    every package in result.under(name) { packages.has(package) }
+  }
+
+  claim every name: Text {
+    every package in packages {
+      if offers(stable[package], name) { result.under(name).has(package) }
+    }
+  }
+
+  var index = NameIndex()
+  for package in packages { index.add_offers(stable[package], package) }
+
+  index
+}
