@@ -47,6 +47,17 @@ pub fn NameIndex.add_offers(edit self, release: Release, package: Size) {
   }
 }
 
+// Undoes the latest `add_offers` that hasn't been undone, which has to have been for this release.
+pub fn NameIndex.remove_latest_offers(edit self, release: Release) {
+  @remove_latest(release.name)
+  for provided in release.provides { @remove_latest(provided) }
+}
+
+fn NameIndex.remove_latest(edit self, name: Str) {
+  edit packages = @lists.get(name) else panic("nothing was added under that name")
+  _ = packages.pop()
+}
+
 pub fn of_offers(stable: [Release], packages: [Size]) -> NameIndex {
   proved require every package in packages { package < stable.size }
   claim every name: Text {

@@ -1,0 +1,215 @@
+// Looks for installations, by backtracking. It chooses a package for each unmet requirement in
+// turn. At a dead end it learns which of its choices can't go together, and undoes the latest of
+// those.
+//
+// Nothing here is proved. Its installations are checked by installs.stet, and it can only blame a
+// package through lessons.stet.
+import ./lessons { Clash, Lessons, Need, Obstacle }
+import ./name_index { NameIndex }
+import ./releases { Relation, Release }
+
+pub data Findings {
+  // Between them, these have each wanted package that isn't broken, unless the search gave up.
+  installations: List<List<Size>> = [],
+  // The package that it was working on when its budget ran out.
+  gave_up_on: Size? = none,
+}
+
+// The requirements before this one are all met. `choice` is a position in `Search.chosen`.
+data Cursor { choice: Size, requirement: Size }
+
+// `made_at` is where to resume if it's undone.
+data Choice { package: Size, made_at: Cursor }
+
+// `conflict` is a position in the package's `conflicts`.
+data Objection { package: Size, conflict: Size }
+
+type Search {
+  stable: [Release],
+  chosen: List<Choice> = [],
+  // For each package, its position in `chosen`.
+  places: List<Size?>,
+  // The chosen packages by the names that they offer, and their conflicts by the names in those.
+  offered: NameIndex = NameIndex(),
+  objections: Map<Text, List<Objection>> = Map(),
+  // For each package, the lessons that it's in, and whether one of those has it alone.
+  lessons_about: List<List<Size>>,
+  is_broken: List<Bool>,
+  steps_left: Int,
+}
+
+type Outcome = added | blocked | out_of_steps
+
+// Decides each of `wanted`, in about `budget` steps at most. `lessons` has to be new, and ends up
+// with one for each package that's broken.
+//
+// Each package is added to the installation that's already there, so what many of them require is
+// worked out once. Only if that's blocked does the package get an installation of its own.
+pub fn run(stable: [Release], edit lessons: Lessons, wanted: [Size], budget: Int) -> Findings {
+  claim identical(lessons.stable, old lessons.stable)
+
+  var search = Search {
+    stable,
+    places: List.filled(stable.size, none),
+    lessons_about: List.filled(stable.size, []),
+    is_broken: List.filled(stable.size, false),
+    steps_left: budget,
+  }
+
+  var findings = Findings {}, is_covered = List.filled(stable.size, false)
+  for package in wanted {
+    if is_covered[package] or search.places[package] is not none { continue }
+    var outcome = search.add(edit lessons, package)
+    if outcome == :blocked and not search.is_broken[package] {
+      installation = search.take_installation()
+      for member in installation { is_covered[member] = true }
+      findings.installations.push(installation)
+      outcome = search.add(edit lessons, package)
+    }
+
+    if outcome == :out_of_steps {
+      findings.gave_up_on = package
+      return findings
+    }
+  }
+
+  findings.installations.push(search.take_installation())
+  findings
+}
+
+// Adds a package and all that it needs. If it's blocked, the chosen packages are as they were.
+fn Search.add(edit self, edit lessons: Lessons, package: Size) -> Outcome {
+  from constants
+
+  if @obstacle(lessons, package) is not none { return :blocked }
+  start = @chosen.size
+  var cursor = Cursor { choice: start, requirement: 0 }
+  @choose(package, cursor)
+
+  while cursor.choice < @chosen.size {
+    if @steps_left <= 0 { return :out_of_steps }
+    @steps_left -= 1
+    need = Need { package: @chosen[cursor.choice].package, requirement: cursor.requirement }
+    if need.requirement == @stable[need.package].requires.size {
+      cursor = Cursor { choice: cursor.choice + 1, requirement: 0 }
+    } else if @meet(edit lessons, need, cursor) {
+      cursor.requirement += 1
+    } else {
+      // The new lesson has the package that's in need, so this never undoes an earlier `add`.
+      culprit = @note_lesson(lessons, lessons.learned.size - 1)
+      cursor = copy @chosen[culprit].made_at
+      @undo_to(culprit)
+      if culprit == start { return :blocked }
+    }
+  }
+
+  :added
+}
+
+// Chooses a package for a need that isn't met yet. If none can be chosen, it learns why, and
+// returns false.
+fn Search.meet(edit self, edit lessons: Lessons, need: Need, cursor: Cursor) -> Bool {
+  from constants
+
+  if @chosen_match(lessons.requirement(need)) is not none { return true }
+  candidates = lessons.candidates(need)
+  @steps_left -= candidates.size
+
+  var obstacles = List<Obstacle>()
+  for candidate in candidates {
+    obstacle = @obstacle(lessons, candidate) else {
+      @choose(candidate, cursor)
+      return true
+    }
+
+    obstacles.push(obstacle)
+  }
+
+  lessons.learn(need, obstacles)
+  false
+}
+
+fn Search.chosen_match(self, relation: Relation) -> Size? {
+  @offered.under(relation.name).first_where(package => @stable[package].matches(relation))
+}
+
+// Why a package that isn't chosen can't join those that are. Lessons come first, since a package
+// that's broken anyway shouldn't have a conflict blamed for that.
+fn Search.obstacle(edit self, lessons: Lessons, package: Size) -> Obstacle? {
+  for id in reverse @lessons_about[package] {
+    others = lessons.learned[id].packages
+    absent = others.find_where(other => other != package and @places[other] is none)
+    @steps_left -= 1 + (absent else others.size)
+    if absent is none { return :lesson(id) }
+  }
+
+  release = @stable[package]
+  @steps_left -= 1 + release.conflicts.size + release.provides.size
+  for conflict, relation in release.conflicts {
+    if @chosen_match(relation) is some(other) { return :clash(Clash { package, conflict, other }) }
+  }
+
+  if @objection_to(package, release.name) is some(clash) { return :clash(clash) }
+  for name in release.provides {
+    if @objection_to(package, name) is some(clash) { return :clash(clash) }
+  }
+
+  none
+}
+
+// A chosen package's conflict with one of the names that `other` offers.
+fn Search.objection_to(edit self, other: Size, name: Str) -> Clash? {
+  for objection in try @objections.get(name) {
+    @steps_left -= 1
+    if @stable[other].matches(@stable[objection.package].conflicts[objection.conflict]) {
+      return Clash { package: objection.package, conflict: objection.conflict, other }
+    }
+  }
+
+  none
+}
+
+// Indexes a new lesson, whose packages are all chosen. Returns the position of the latest.
+fn Search.note_lesson(edit self, lessons: Lessons, id: Size) -> Size {
+  packages = lessons.learned[id].packages
+  @steps_left -= packages.size
+  if packages is [only] { @is_broken[only] = true }
+
+  var latest: Size = 0
+  for package in packages {
+    @lessons_about[package].push(id)
+    latest = max(latest, @places[package] else panic("a lesson is about chosen packages"))
+  }
+
+  latest
+}
+
+fn Search.choose(edit self, package: Size, made_at: Cursor) {
+  @places[package] = @chosen.size
+  @chosen.push(Choice { package, made_at })
+  @offered.add_offers(@stable[package], package)
+  for conflict, relation in @stable[package].conflicts {
+    @objections.get_or_insert(relation.name, []).push(Objection { package, conflict })
+  }
+}
+
+// Keeps only the first `count` choices.
+fn Search.undo_to(edit self, count: Size) {
+  for choice in reverse @chosen[count..] {
+    release = @stable[choice.package]
+    @places[choice.package] = none
+    @offered.remove_latest_offers(release)
+    for relation in release.conflicts {
+      edit objections = @objections.get(relation.name) else panic("choose added it")
+      _ = objections.pop()
+    }
+  }
+
+  @chosen.truncate(count)
+}
+
+fn Search.take_installation(edit self) -> List<Size> {
+  installation = @chosen.map(choice => choice.package)
+  @undo_to(0)
+  installation
+}

@@ -1,0 +1,79 @@
+import random
+import ./installs
+import ./model
+import ./notation { release }
+
+fn everything(stable: [Release]) -> List<Size> { List.filled_by(stable.size, at => Size(at)) }
+
+// Also expects a valid installation for each package that isn't broken.
+fn broken_in(stable: [Release], budget: Int = 1_000_000) -> List<Size> {
+  var lessons = Lessons(stable)
+  findings = run(stable, edit lessons, everything(stable), budget)
+  expect findings.gave_up_on is none
+  expect findings.installations.all(chosen => installs.can_install_together(stable, chosen))
+
+  broken = List.filled_by(lessons.learned.size, id => lessons.broken_by(id)).filter_map(it => it)
+  covered = Set.of(findings.installations.flat_map(chosen => chosen))
+  expect covered.size + broken.size == stable.size
+  broken.sorted()
+}
+
+test "it goes back on a provider that turns out not to fit" {
+  stable = [
+    "app 1, requires mail-server, requires gui",
+    "exim 4, provides mail-server, requires old-tls",
+    "postfix 3, provides mail-server",
+    "gui 1, requires tls",
+    "tls 3, conflicts old-tls",
+    "old-tls 1",
+  ].map(text => release(text))
+  expect broken_in(stable) == []
+  expect broken_in(stable.filter(each_one => each_one.name != "postfix")) == [0]
+}
+
+test "packages may require each other, or themselves" {
+  expect broken_in(["a 1, requires b", "b 1, requires a, requires b"].map(text => release(text)))
+    == []
+  expect broken_in(["a 1, requires b", "b 1, requires a >=2"].map(text => release(text))) == [0, 1]
+  expect broken_in([]) == []
+}
+
+test "it agrees with trying every subset" {
+  var rng = random.new(1), broken_count = 0
+  for _ in 0..3_000 {
+    stable = model.any_repository(edit rng)
+    broken = broken_in(stable)
+    expect broken == model.broken(stable)
+    broken_count += broken.size
+  }
+
+  // Both answers are common.
+  expect 6_000 < broken_count < 18_000
+}
+
+test "a long chain takes steps in proportion to its length, whether or not it's broken" {
+  var chain = List.filled_by(20_000, at => release("p{at} 1, requires p{at + 1}"))
+  expect broken_in(chain, 200_000).size == 20_000
+  chain.push(release("p20000 1"))
+  expect broken_in(chain, 200_000) == [] and broken_in(chain.reversed(), 200_000) == []
+}
+
+test "choices that have nothing to do with a dead end aren't tried again" {
+  var app = release("app 1"), stable = List<Release>()
+  for choice in 0..100 {
+    app.requires.push(Relation { name: "v{choice}" })
+    for side in ["a", "b"] { stable.push(release("{side}{choice} 1, provides v{choice}")) }
+  }
+
+  app.requires.push(Relation { name: "x" })
+  stable.extend([release("x 1, requires y"), release("y 1, conflicts app"), app])
+  expect broken_in(stable, 5_000) == [202]
+}
+
+test "it solves a small puzzle, and gives up on a large one" {
+  expect broken_in(model.pigeonholes(4)) == [20]
+
+  stable = model.pigeonholes(12)
+  var lessons = Lessons(stable)
+  expect run(stable, edit lessons, everything(stable), 100_000).gave_up_on == stable.size - 1
+}
