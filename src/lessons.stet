@@ -53,6 +53,9 @@ pub fn Lessons.requirement(self, need: Need) -> read Relation {
   @stable[need.package].requires[need.requirement]
 }
 
+// The packages that have this name or provide it.
+pub fn Lessons.offering(self, name: Str) -> [Size] { @index.under(name) }
+
 // The packages that would meet a need.
 pub fn Lessons.candidates(self, need: Need) -> List<Size> {
   claim every package in 0..@stable.size {
@@ -60,7 +63,7 @@ pub fn Lessons.candidates(self, need: Need) -> List<Size> {
   }
 
   requirement = @requirement(need)
-  @index.under(requirement.name).filter(package => @stable[package].matches(requirement))
+  @offering(requirement.name).filter(package => @stable[package].matches(requirement))
 }
 
 // The packages that an obstacle keeps from being installed together.
