@@ -1,0 +1,34 @@
+import random
+import ./model
+import ./notation { release }
+
+test "dependents are found through ranges, virtual names and cycles, nearest first" {
+  stable = [
+    "cron 1, requires mail-server, requires backup",
+    "backup 1, requires cron",
+    "exim 4, provides mail-server, requires tls >=3",
+    "postfix 3, provides mail-server, conflicts tls",
+    "old-tool 1, requires tls <3",
+    "tls 3",
+  ].map(text => release(text))
+  expect of(stable, [5]) == Walk { through: [2, 0, 5, none, none, 5], found: [5, 2, 0, 1] }
+}
+
+test "it finds just what repeated passes over every pair do" {
+  var rng = random.new(2)
+  for _ in 0..1_000 {
+    stable = model.any_repository(edit rng)
+    var expected: List<Size> = [0]
+    for _ in stable {
+      for at, candidate in stable {
+        if expected.any(
+          known => candidate.requires.any(need => model.is_match(stable[known], need))
+        ) {
+          expected.push_unique(at)
+        }
+      }
+    }
+
+    expect of(stable, [0]).found.sorted() == expected.sorted()
+  }
+}
