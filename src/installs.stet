@@ -22,6 +22,11 @@ pub spec fn is_installable(stable: [Release], package: Size) -> Bool {
   any chosen: List<Size> { chosen.has(package) and is_installation(stable, chosen) }
 }
 
+pub proof fn shows_installable(stable: [Release], chosen: List<Size>, package: Size) {
+  require chosen.has(package), is_installation(stable, chosen)
+  claim is_installable(stable, package)
+}
+
 // Takes time in proportion to the chosen packages' relations.
 pub fn can_install_together(stable: [Release], chosen: [Size]) -> Bool {
   claim result == is_installation(stable, chosen)

@@ -32,9 +32,11 @@ type Search {
   // The chosen packages by the names that they offer, and their conflicts by the names in those.
   offered: NameIndex = NameIndex(),
   objections: Map<Text, List<Objection>> = Map(),
-  // For each package, the lessons that it's in, and whether one of those has it alone.
-  lessons_about: List<List<Size>>,
-  is_broken: List<Bool>,
+  // For each package, the lesson that shows it's broken, if there's one.
+  verdicts: List<Size?>,
+  // Every other lesson is filed under one of its packages that isn't chosen, since it can't apply
+  // before that one is tried.
+  waiting: List<List<Size>>,
   steps_left: Int,
 }
 
@@ -51,8 +53,8 @@ pub fn run(stable: [Release], edit lessons: Lessons, wanted: [Size], budget: Int
   var search = Search {
     stable,
     places: List.filled(stable.size, none),
-    lessons_about: List.filled(stable.size, []),
-    is_broken: List.filled(stable.size, false),
+    verdicts: List.filled(stable.size, none),
+    waiting: List.filled(stable.size, []),
     steps_left: budget,
   }
 
@@ -60,7 +62,7 @@ pub fn run(stable: [Release], edit lessons: Lessons, wanted: [Size], budget: Int
   for package in wanted {
     if is_covered[package] or search.places[package] is not none { continue }
     var outcome = search.add(edit lessons, package)
-    if outcome == :blocked and not search.is_broken[package] {
+    if outcome == :blocked and search.verdicts[package] is none {
       installation = search.take_installation()
       for member in installation { is_covered[member] = true }
       findings.installations.push(installation)
@@ -133,14 +135,16 @@ fn Search.chosen_match(self, relation: Relation) -> Size? {
   @offered.under(relation.name).first_where(package => @stable[package].matches(relation))
 }
 
-// Why a package that isn't chosen can't join those that are. Lessons come first, since a package
-// that's broken anyway shouldn't have a conflict blamed for that.
+// Why a package that isn't chosen can't join those that are.
 fn Search.obstacle(edit self, lessons: Lessons, package: Size) -> Obstacle? {
-  for id in reverse @lessons_about[package] {
+  if @verdicts[package] is some(id) { return :lesson(id) }
+  while @waiting[package].last() is some(id) {
     others = lessons.learned[id].packages
     absent = others.find_where(other => other != package and @places[other] is none)
     @steps_left -= 1 + (absent else others.size)
-    if absent is none { return :lesson(id) }
+    at = absent else return :lesson(id)
+    @waiting[others[at]].push(id)
+    _ = @waiting[package].pop()
   }
 
   release = @stable[package]
@@ -169,18 +173,19 @@ fn Search.objection_to(edit self, other: Size, name: Str) -> Clash? {
   none
 }
 
-// Indexes a new lesson, whose packages are all chosen. Returns the position of the latest.
+// Files a new lesson, whose packages are all chosen, under the latest of them. Returns the position
+// of that choice, which has to be undone.
 fn Search.note_lesson(edit self, lessons: Lessons, id: Size) -> Size {
   packages = lessons.learned[id].packages
   @steps_left -= packages.size
-  if packages is [only] { @is_broken[only] = true }
 
   var latest: Size = 0
   for package in packages {
-    @lessons_about[package].push(id)
     latest = max(latest, @places[package] else panic("a lesson is about chosen packages"))
   }
 
+  culprit = @chosen[latest].package
+  if packages.size == 1 { @verdicts[culprit] = id } else { @waiting[culprit].push(id) }
   latest
 }
 

@@ -77,3 +77,9 @@ test "it solves a small puzzle, and gives up on a large one" {
   var lessons = Lessons(stable)
   expect run(stable, edit lessons, everything(stable), 100_000).gave_up_on == stable.size - 1
 }
+
+test "what's learned about one package doesn't slow down the next" {
+  stable = List.filled_by(5_000, at => release("p{at} 1, requires a, requires b"))
+    + ["a 1, requires c", "b 1", "c 2, conflicts b"].map(text => release(text))
+  expect broken_in(stable, 200_000).size == 5_000
+}

@@ -1,0 +1,164 @@
+// Decides whether stable may change. Nothing here reads the database.
+import ./dependents { Walk, depends_on }
+import ./explain { Explanation }
+import ./installs { is_installable, is_installation }
+import ./lessons { Lessons }
+import ./releases { Release }
+import ./search
+
+// Stable as it would be. A release takes the place of the one with its name, or goes at the end.
+pub fn with_batch(stable: [Release], batch: [Release]) -> List<Release> {
+  var places = Map<Str, Size>(), after = copy stable
+  for at, release in stable { places[release.name] = at }
+  for release in batch {
+    at = places.get_or_insert(release.name, after.size)
+    if at == after.size { after.push(release) } else { after[at] = release }
+  }
+
+  after
+}
+
+pub spec fn is_all_installable(stable: [Release]) -> Bool {
+  every package in 0..stable.size { is_installable(stable, package) }
+}
+
+// Packages are positions in stable as it would be.
+pub data Breakage { package: Size, why: Explanation }
+pub data Refusal { broken: List<Breakage>, gave_up_on: Size? }
+
+// A refusal names everything that would break. These are shared out among their explanations.
+const reasons_in_all = 10_000
+const min_reasons_each = 3
+
+// Returns none if stable may go from `before` to `after`. It only searches for the packages that
+// the change could affect, so one that's slow to decide doesn't hold up unrelated batches.
+pub fn refusal(before: [Release], after: [Release], budget: Int) -> Refusal? {
+  // A change that's allowed leaves every package installable.
+  claim if result is none and is_all_installable(before) { is_all_installable(after) }
+
+  // A refusal blames only packages that really couldn't be installed, and names at least one unless
+  // the search gave up.
+  claim if result is some(refused) {
+    (every breakage in refused.broken { not is_installable(after, breakage.package) })
+      and (not refused.broken.is_empty() or refused.gave_up_on is not none)
+  }
+
+  at_risk = packages_at_risk(before, after)
+  var known = Lessons(after)
+  findings = search.run(after, edit known, at_risk, budget)
+  broken = breakages(known)
+  if not broken.is_empty() or findings.gave_up_on is not none {
+    return Refusal { broken, gave_up_on: findings.gave_up_on }
+  }
+
+  is_shown = shown_installable(after, findings.installations)
+  if not at_risk.all(package => is_shown[package]) {
+    panic("the search decides each package, unless it gives up")
+  }
+
+  none
+}
+
+fn breakages(known: Lessons) -> List<Breakage> {
+  claim every breakage in result { not is_installable(known.stable, breakage.package) }
+
+  count = known.learned.count(lesson => lesson.packages.size == 1)
+  var broken = List<Breakage>()
+  for id in 0..known.learned.size {
+    package = known.broken_by(id) else continue
+    why = explain.why(known, id, max(reasons_in_all / count, min_reasons_each))
+    broken.push(Breakage { package, why })
+  }
+
+  broken
+}
+
+// Flags the packages in those of `installations` that pass the check.
+fn shown_installable(stable: [Release], installations: [List<Size>]) -> List<Bool> {
+  claim result.size == stable.size
+  claim every package in 0..stable.size {
+    if result[package] { is_installable(stable, package) }
+  }
+
+  var is_shown = List.filled(stable.size, false)
+  for chosen in installations {
+    if not installs.can_install_together(stable, chosen) { continue }
+    for package in chosen { is_shown[package] = true }
+  }
+
+  is_shown
+}
+
+// The packages that are new or changed, or that used to depend on one that's changed. Any other can
+// be installed just as it was.
+fn packages_at_risk(before: [Release], after: [Release]) -> List<Size> {
+  claim every package in result { package < after.size }
+  claim if is_all_installable(before) {
+    every package in 0..after.size { result.has(package) or is_installable(after, package) }
+  }
+
+  var changed = List<Size>()
+  for package, release in before {
+    if package >= after.size or after[package] != release { changed.push(package) }
+  }
+
+  prove every package in 0..before.size {
+    changed.has(package) or (package < after.size and after[package] == before[package])
+  }
+
+  affected = dependents.of(before, changed)
+  prove is_fenced_off(before, after, affected)
+  prove every package in 0..before.size {
+    if is_installable(before, package) and not affected.has(package) {
+      is_installable(after, package)
+    }
+  } by {
+    stays_installable(before, after, affected, package)
+  }
+
+  var at_risk = List<Size>()
+  for package in 0..after.size {
+    if package >= before.size or affected.through[package] is not none { at_risk.push(package) }
+  }
+
+  at_risk
+}
+
+// The packages that aren't affected are unchanged, and depend only on each other.
+spec fn is_fenced_off(before: [Release], after: [Release], affected: Walk) -> Bool {
+  every package in 0..before.size {
+    if not affected.has(package) {
+      package < after.size and after[package] == before[package] and every other in 0..before.size {
+        if depends_on(before[package], before[other]) { not affected.has(other) }
+      }
+    }
+  }
+}
+
+proof fn stays_installable(before: [Release], after: [Release], affected: Walk, package: Size) {
+  require is_fenced_off(before, after, affected)
+  require is_installable(before, package), not affected.has(package)
+  claim is_installable(after, package)
+
+  prove every chosen: List<Size> {
+    if chosen.has(package) and is_installation(before, chosen) { is_installable(after, package) }
+  } by {
+    kept = chosen.filter(member => not affected.has(member))
+    still_works(before, after, affected, chosen, kept)
+    installs.shows_installable(after, kept, package)
+  }
+}
+
+// An installation still works without its affected packages.
+proof fn still_works(
+  before: [Release],
+  after: [Release],
+  affected: Walk,
+  chosen: [Size],
+  kept: [Size],
+) {
+  require is_fenced_off(before, after, affected), is_installation(before, chosen)
+  require every member in kept { chosen.has(member) and not affected.has(member) }
+  require every member in chosen { affected.has(member) or kept.has(member) }
+  claim is_installation(after, kept)
+}

@@ -1,0 +1,79 @@
+import random
+import ./model
+import ./notation { release }
+
+fn all(texts: [Str]) -> List<Release> { texts.map(text => release(text)) }
+
+// The names of what the batch would break.
+fn broken_by(stable: [Str], batch: [Str]) -> List<Text> {
+  after = with_batch(all(stable), all(batch))
+  refused = refusal(all(stable), after, 100_000) else return []
+  expect refused.gave_up_on is none
+  refused.broken.map(breakage => copy after[breakage.package].name).sorted()
+}
+
+expect with_batch(all(["a 1", "b 1"]), all(["c 1", "a 2"])) == all(["a 2", "b 1", "c 1"])
+
+test "an upgrade that strands its dependents has to move with them" {
+  stable = ["lib 1", "app 1, requires lib <2", "plugin 1, requires app", "other 1"]
+  expect broken_by(stable, ["lib 2"]) == ["app", "plugin"]
+  expect broken_by(stable, ["app 2, requires lib >=2"]) == ["app", "plugin"]
+  expect broken_by(stable, ["lib 2", "app 2, requires lib >=2"]) == []
+  expect broken_by(stable, ["lib 1.5"]) == []
+}
+
+test "packages may conflict, until one needs both" {
+  stable = ["a 1", "b 1"]
+  expect broken_by(stable, ["a 2, conflicts b"]) == []
+  expect broken_by(stable + ["both 1, requires a, requires b"], ["a 2, conflicts b"]) == ["both"]
+}
+
+test "the last provider of a name can't drop it" {
+  stable = ["cron 1, requires mail", "exim 1, provides mail", "postfix 1, provides mail"]
+  expect broken_by(stable, ["exim 2"]) == []
+  expect broken_by(stable, ["exim 2", "postfix 2"]) == ["cron"]
+}
+
+test "over many batches, just those that break something are refused" {
+  var rng = random.new(3), allowed = 0, refused = 0
+  for _ in 0..100 {
+    var stable = List<Release>()
+    for _ in 0..60 {
+      var batch = List<Release>()
+      for _ in 0..=rng.below(2) {
+        batch.push(model.any_release(edit rng, rng.below(model.package_count)))
+      }
+
+      after = with_batch(stable, batch)
+      if refusal(stable, after, 100_000) is some(found) {
+        expect found.broken.map(breakage => breakage.package).sorted() == model.broken(after)
+        refused += 1
+      } else {
+        expect model.broken(after) == []
+        stable = after
+        allowed += 1
+      }
+    }
+  }
+
+  expect allowed > 1_000 and refused > 1_000
+}
+
+test "a batch that can't be decided in time is refused" {
+  puzzle = model.pigeonholes(12)
+  expect refusal([], puzzle, 100_000) == Refusal { broken: [], gave_up_on: puzzle.size - 1 }
+}
+
+test "a package that's slow to decide doesn't hold up an unrelated batch" {
+  stable = model.pigeonholes(12) + all(["way-out 1, provides pigeon0", "lib 1"])
+  expect refusal(stable, with_batch(stable, all(["lib 2"])), 100) is none
+}
+
+test "when very much would break, all of it is named, with a few reasons each" {
+  stable = List.filled_by(5_000, at => release("p{at} 1, requires a, requires b"))
+    + all(["a 1, requires c", "b 1", "c 1"])
+  refused = refusal(stable, with_batch(stable, all(["c 2, conflicts b"])), 1_000_000)
+    else panic("it should be refused")
+  expect refused.broken.size == 5_000
+  expect refused.broken.all(it => it.why.reasons.size == 3 and it.why.is_cut_short)
+}
