@@ -8,8 +8,10 @@ import sql { Row }
 import server/auth
 import server/db { Tx }
 import server/http { SignedIn, Staff }
+import server/row
 import server/tables
 import ./failures
+import ./names { Name }
 
 // ## Callers
 
@@ -76,20 +78,26 @@ pub fn packages_for_admin(_: Staff<Text>) -> sql.Writable<Packages, sql.Everyone
 // A package that the caller maintains, and that can't be reassigned until the transaction ends.
 pub check OwnPackage { pub readonly id: Int, pub readonly maintainer_id: Int }
 
-data Ownership is Row { id: Int, maintainer_id: Int }
+data Ownership is Row { id: Int, name: Text, maintainer_id: Int }
 
-// Fails with 404 if there's no such package, or 403 if it's someone else's.
-pub fn lock_own_package(edit tx: Tx, caller: SignedIn<Text>, name: Str) -> OwnPackage {
-  found = tx.one<Ownership>("select * from {Packages.rows()} where name = {name} for share")
-    else fail failures.about(
+// Fails with 404 if one of the packages doesn't exist, or 403 if it's someone else's.
+pub fn lock_own_packages(edit tx: Tx, caller: SignedIn<Text>, names: [Name]) -> List<OwnPackage> {
+  rows = tx.all<Ownership>("select * from {Packages.rows()} where name = any({names}) for share")
+  by_name = Map.of(rows, row => (row.name, row))
+  names.map(name => {
+    found = by_name.get(name) else fail failures.about(
       name,
       error.new(404, "there's no such package", code: "no_such_package"),
     )
-  if found.maintainer_id != account_id(caller) {
-    fail failures.about(name, error.forbidden("you don't maintain that package", code: "not_yours"))
-  }
+    if found.maintainer_id != account_id(caller) {
+      fail failures.about(
+        name,
+        error.forbidden("you don't maintain that package", code: "not_yours"),
+      )
+    }
 
-  OwnPackage { id: found.id, maintainer_id: found.maintainer_id }
+    OwnPackage { id: found.id, maintainer_id: found.maintainer_id }
+  })
 }
 
 pub type Versions {}
@@ -114,4 +122,25 @@ pub fn uploaded_relations(package: OwnPackage) -> sql.Writable<Relations, sql.Ev
   Relations.rows().restrict_to("""
     exists (select 1 from {uploads(package)} where version.id = relation.version_id)
     """)
+}
+
+// Its one row counts the promotions, and is the lock on stable.
+type Counter {}
+Counter is tables.Shared { name = "promotion_counter" }
+
+// The sole right to change stable, until the transaction ends. `number` is the promotion's.
+pub check Turn { pub readonly number: Int }
+
+// Waits for any other promotion to end, on every copy of the server. Statements that come after
+// this see what that one did.
+pub fn wait_for_turn(edit tx: Tx) -> Turn {
+  number = tx.execute_one<Int>("update {Counter.rows()} set latest = latest + 1 returning latest")
+  Turn { number: row.required(number) }
+}
+
+pub fn versions_to_promote(
+  _: Turn,
+  packages: [OwnPackage],
+) -> sql.Writable<Versions, sql.Everyone> {
+  Versions.rows().where("package_id = any({packages.map(package => package.id)})")
 }

@@ -27,6 +27,12 @@ pub fn entries(wanted: sql.Rows<Versions>) -> sql.Rows<Entry> {
     """
 }
 
+pub fn stable_entries(edit tx: Tx) -> List<Entry> {
+  tx.all<Entry>(
+    "select * from {entries(access.versions())} entry where area = 'stable' order by id"
+  )
+}
+
 type Kind = requires | conflicts | provides
 Kind is Row
 

@@ -55,5 +55,23 @@ pub Migrations is db.Schema {
     ),
     db_rules.on_update("relation_never_changes", "relation", "false"),
     db_rules.on_delete("relation_is_never_deleted", "relation", "false"),
+    db.step(
+      "create_promotion_counter",
+      """
+        create table promotion_counter (
+          is_only boolean primary key default true check (is_only),
+          latest bigint not null);
+        insert into promotion_counter (latest) values (0)
+        """,
+    ),
+    db_rules.on_update(
+      "version_only_moves_forward",
+      "version",
+      """
+        new.package_id = old.package_id and new.number = old.number
+        and (old.area = 'testing' and new.area = 'stable'
+          or old.area = 'stable' and new.area = 'superseded')
+        """,
+    ),
   ]
 }

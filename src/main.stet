@@ -14,6 +14,7 @@ import ./accounts
 import ./database
 import ./failures
 import ./packages
+import ./promotions
 import ./uploads
 
 fn add_routes(edit router: http.Router<Text>) {
@@ -22,6 +23,7 @@ fn add_routes(edit router: http.Router<Text>) {
   accounts.add_routes(edit router)
   packages.add_routes(edit router)
   uploads.add_routes(edit router)
+  promotions.add_routes(edit router)
   router.health("/healthz", () => true)
 }
 
@@ -43,6 +45,9 @@ fn main() {
   // Every promotion reads stable and then changes it, so serializable ones would keep undoing each
   // other's work. They take turns on a lock instead, and each then reads what the last committed.
   var opened = db.open_from_settings(db.all_read_committed())
+
+  // A promotion's transaction is idle while it searches.
+  opened.idle_transaction_timeout = 30s
   opened.migrate<database.Migrations>()
 
   cores.each(config.core_count(port), _ => {

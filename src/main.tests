@@ -1,5 +1,5 @@
 // These tests run the real server beside an empty database, on a simulated network and clock.
-import json
+import json { Json }
 import keys { FakeKeys }
 import server/db { Schema }
 import server/scenarios { Reply, TestClient, anonymous, as_user }
@@ -161,5 +161,109 @@ test "a malformed upload is refused" {
     ] {
       expect admin().post("/packages/lib/versions", body).status() == 400
     }
+  })
+}
+
+// ## Promotions
+
+// Makes a maintainer who owns these releases, and has uploaded them to testing.
+fn maintainer_of(name: Str, releases: [Str]) -> TestClient {
+  client = add_maintainer(name)
+  for text in releases {
+    _ = assign(admin(), notation.release(text).name, name)
+    expect upload(client, text).status() == 201
+  }
+
+  client
+}
+
+data Wanted is Json { package: Text, version: Text }
+
+// Each item is a name and a version, as in "lib 2".
+fn promote(client: TestClient, items: [Str]) -> Reply {
+  wanted = items.map(text => {
+    release = notation.release(text)
+    Wanted { package: release.name, version: "{release.version}" }
+  })
+
+  client.post("/promotions", json.object().put("versions", wanted).finish())
+}
+
+// What's in an area, by name, as in "app 1.0.0, lib 2.0.0".
+fn area(name: Str) -> Text {
+  page = admin().get("/versions?area={name}")
+  labels = List.filled_by(page.int_at("items.size"), at => {
+    "{page.text_at("items.{at}.package")} {page.text_at("items.{at}.version")}"
+  })
+
+  labels.sorted().join(", ")
+}
+
+test "a batch moves whole, and replaces what was in stable" {
+  with_server(() => {
+    ann = maintainer_of("ann", [
+      "lib 1",
+      "lib 2",
+      "app 1, requires lib <2",
+      "app 2, requires lib >=2",
+    ])
+    expect promote(ann, ["app 1"]).status() == 409
+    expect promote(ann, ["app 1", "lib 1"]).status() == 201
+    expect promote(ann, ["lib 2"]).status() == 409 and promote(ann, ["app 2"]).status() == 409
+    expect area("stable") == "app 1.0.0, lib 1.0.0" and area("testing") == "app 2.0.0, lib 2.0.0"
+
+    expect promote(ann, ["lib 2", "app 2"]).status() == 201
+    expect area("stable") == "app 2.0.0, lib 2.0.0" and area("testing") == ""
+    expect area("superseded") == "app 1.0.0, lib 1.0.0"
+  })
+}
+
+test "a refusal says what would break, why and whose it is, and moves nothing" {
+  with_server(() => {
+    ann = maintainer_of("ann", ["lib 1", "lib 2", "harmless 1"])
+    bo = maintainer_of("bo", ["app 1, requires lib <2", "addon 1, requires app"])
+    expect promote(ann, ["lib 1"]).status() == 201
+      and promote(bo, ["app 1", "addon 1"]).status() == 201
+
+    refusal = promote(ann, ["harmless 1", "lib 2"])
+    expect refusal.status() == 409 and refusal.text_at("code") == "would_break"
+    expect refusal.int_at("would_break.size") == 2
+    expect refusal.text_at("would_break.0.package") == "addon"
+    expect refusal.text_at("would_break.0.why.1") == "app 1.0.0 couldn't be installed either"
+    expect refusal.json_at("would_break.1")
+      == `{"package":"app","version":"1.0.0","maintainer":"bo","why":["app 1.0.0 requires lib < 2.0.0, but stable would have lib 2.0.0"],"is_cut_short":false}`
+    expect area("stable") == "addon 1.0.0, app 1.0.0, lib 1.0.0"
+  })
+}
+
+test "one bad item keeps a whole batch where it is" {
+  with_server(() => {
+    (ann, _) = (maintainer_of("ann", ["a 1", "b 1", "b 2", "b 3"]), maintainer_of("bo", ["c 1"]))
+    expect promote(ann, ["b 1"]).status() == 201 and promote(ann, ["b 2"]).status() == 201
+
+    for (item, status, code) in [
+      ("c 1", 403, "not_yours"),
+      ("d 1", 404, "no_such_package"),
+      ("b 9", 404, "no_such_version"),
+      ("b 1", 409, "not_in_testing"),
+      ("b 2", 409, "not_in_testing"),
+    ] {
+      refusal = promote(ann, ["a 1", item])
+      expect refusal.status() == status and refusal.text_at("code") == code
+      expect refusal.text_at("package") == item[..1]
+    }
+
+    expect promote(ann, []).status() == 400 and promote(ann, ["b 3", "b 3"]).status() == 400
+    expect promote(admin(), ["a 1"]).status() == 403
+    expect promote(anonymous(), ["a 1"]).status() == 401
+    expect area("stable") == "b 2.0.0"
+  })
+}
+
+test "the right to promote goes with the package" {
+  with_server(() => {
+    (ann, bo) = (maintainer_of("ann", ["lib 1"]), add_maintainer("bo"))
+    _ = assign(admin(), "lib", "bo")
+    expect promote(ann, ["lib 1"]).status() == 403 and promote(bo, ["lib 1"]).status() == 201
   })
 }

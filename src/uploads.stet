@@ -34,7 +34,7 @@ data Details is Json {
 
 // Testing takes any release, whether or not it can be installed yet.
 fn upload(caller: SignedIn<Text>, edit tx: Tx, name: Name, new: Upload) -> Created<Details> {
-  package = access.lock_own_package(edit tx, caller, name)
+  package = access.lock_own_packages(edit tx, caller, [name])[0]
   release = Release {
     name,
     version: new.version,
