@@ -1,8 +1,10 @@
 // These tests run the real server beside an empty database, on a simulated network and clock.
 import json { Json }
 import keys { FakeKeys }
+import sql
+import tasks
 import server/db { Schema }
-import server/scenarios { Reply, TestClient, anonymous, as_user }
+import server/scenarios { Reply, TestClient, anonymous, as_user, wait }
 import server/test_db
 import ./notation
 
@@ -265,5 +267,92 @@ test "the right to promote goes with the package" {
     (ann, bo) = (maintainer_of("ann", ["lib 1"]), add_maintainer("bo"))
     _ = assign(admin(), "lib", "bo")
     expect promote(ann, ["lib 1"]).status() == 403 and promote(bo, ["lib 1"]).status() == 201
+  })
+}
+
+// ## Races and failures
+
+test "of two batches that are only safe alone, just one gets in" {
+  with_server(() => {
+    ann = maintainer_of("ann", ["exim 1, provides mail", "exim 2"])
+    bo = maintainer_of("bo", ["postfix 1, provides mail", "postfix 2", "cron 1, requires mail"])
+    expect promote(ann, ["exim 1"]).status() == 201
+    expect promote(bo, ["postfix 1", "cron 1"]).status() == 201
+
+    batches = [(ann, "exim 2"), (bo, "postfix 2")]
+    statuses = simulate(only: [], () => {
+      tasks.map_index(2, at => promote(batches[at].0, [batches[at].1]).status())
+    })
+
+    expect (statuses, area("stable")[..]) is ([201, 409], "cron 1.0.0, exim 2.0.0, postfix 1.0.0")
+      | ([409, 201], "cron 1.0.0, exim 1.0.0, postfix 2.0.0")
+  })
+}
+
+test "a batch that's sent several times at once is promoted once" {
+  with_server(() => {
+    ann = maintainer_of("ann", ["lib 1"])
+    expect tasks.map_index(3, _ => promote(ann, ["lib 1"]).status()).sorted() == [201, 409, 409]
+  })
+}
+
+// Runs `action` while another connection is partway through a transaction that has run `statement`.
+fn while_uncommitted(statement: Sql, action: fn() -> Int) -> Int {
+  with db.Pool = db.new_pool(), db.Db = test_db.of_scene() {
+    results = tasks.map_index(2, at => {
+      if at == 1 {
+        wait(1s)
+        return action()
+      }
+
+      db.transaction_no_retry(tx => {
+        changed = tx.execute_and_count(db.unchecked(copy statement))
+        wait(2s)
+        changed
+      })
+    })
+
+    results[1]
+  }
+}
+
+test "a promotion waits for a handover that's under way, and then respects it" {
+  with_server(() => {
+    ann = maintainer_of("ann", ["lib 1"])
+    expect while_uncommitted(
+      "update package set maintainer_id = 1",
+      () => promote(ann, ["lib 1"]).status(),
+    ) == 403
+  })
+}
+
+test "a promotion waits for one on another copy of the server" {
+  with_server(() => {
+    ann = maintainer_of("ann", ["lib 1"])
+    expect while_uncommitted(
+      "update promotion_counter set latest = 1",
+      () => promote(ann, ["lib 1"]).int_at("id"),
+    ) == 2
+  })
+}
+
+test "a batch moves whole or not at all, whatever fails" {
+  set_time_limit(5m)
+  with_server(() => {
+    ann = maintainer_of("ann", [
+      "lib 1",
+      "lib 2",
+      "app 1, requires lib <2",
+      "app 2, requires lib >=2",
+    ])
+    expect promote(ann, ["lib 1", "app 1"]).status() == 201
+
+    reply = simulate(() => promote(ann, ["lib 2", "app 2"]))
+    has_moved = area("stable") == "app 2.0.0, lib 2.0.0"
+    expect has_moved or area("stable") == "app 1.0.0, lib 1.0.0"
+    if reply.end is :status(201) { expect has_moved }
+
+    // The lock isn't left held, so the batch can be sent again.
+    expect promote(ann, ["lib 2", "app 2"]).status() == if has_moved { 409 } else { 201 }
   })
 }

@@ -56,6 +56,10 @@ fn try_to_promote(
   request: http.Request,
   batch: Batch,
 ) -> Promoted {
+  // Stable is read only once it's locked, and changed only once the gate has allowed that.
+  claim before catalog.stable_entries(_) { access.wait_for_turn returned _ }
+  claim before save(_, _, _, _) { gate.refusal returned none }
+
   packages = access.lock_own_packages(edit tx, caller, batch.versions.map(item => item.package))
 
   // Stable can't change between here and the commit.
