@@ -129,13 +129,13 @@ type Counter {}
 Counter is tables.Shared { name = "promotion_counter" }
 
 // The sole right to change stable, until the transaction ends. `number` is the promotion's.
-pub check Turn { pub readonly number: Int }
+pub check Turn { pub readonly number: Int, pub readonly account_id: Int }
 
 // Waits for any other promotion to end, on every copy of the server. Statements that come after
 // this see what that one did.
-pub fn wait_for_turn(edit tx: Tx) -> Turn {
+pub fn wait_for_turn(edit tx: Tx, caller: SignedIn<Text>) -> Turn {
   number = tx.execute_one<Int>("update {Counter.rows()} set latest = latest + 1 returning latest")
-  Turn { number: row.required(number) }
+  Turn { number: row.required(number), account_id: account_id(caller) }
 }
 
 pub fn versions_to_promote(
@@ -143,4 +143,22 @@ pub fn versions_to_promote(
   packages: [OwnPackage],
 ) -> sql.Writable<Versions, sql.Everyone> {
   Versions.rows().where("package_id = any({packages.map(package => package.id)})")
+}
+
+pub type Promotions {}
+Promotions is tables.Shared { name = "promotion" }
+
+pub fn promotions() -> sql.Rows<Promotions> { Promotions.rows().read_only() }
+
+pub fn new_promotion(turn: Turn) -> sql.Writable<Promotions, sql.Everyone> {
+  Promotions.rows().restrict_to("id = {turn.number}")
+}
+
+pub type Moves {}
+Moves is tables.Shared { name = "promotion_move" }
+
+pub fn moves() -> sql.Rows<Moves> { Moves.rows().read_only() }
+
+pub fn new_moves(turn: Turn) -> sql.Writable<Moves, sql.Everyone> {
+  Moves.rows().restrict_to("promotion_id = {turn.number}")
 }

@@ -73,5 +73,29 @@ pub Migrations is db.Schema {
           or old.area = 'stable' and new.area = 'superseded')
         """,
     ),
+    db.step(
+      "create_promotion",
+      """
+        create table promotion (
+          id bigint primary key,
+          promoted_by bigint not null references account,
+          promoted_at timestamptz not null);
+        create table promotion_move (
+          promotion_id bigint not null references promotion,
+          version_id bigint primary key references version,
+          replaced_id bigint unique references version);
+        create index move_by_promotion on promotion_move (promotion_id)
+        """,
+    ),
+    db_rules.on_update("promotion_never_changes", "promotion", "false"),
+    db_rules.on_update("move_never_changes", "promotion_move", "false"),
+    db_rules.always(
+      "history_accounts_for_area",
+      "version",
+      """
+        (area <> 'testing') = exists (select 1 from promotion_move where version_id = version.id)
+        and (area = 'superseded') = exists (select 1 from promotion_move where replaced_id = version.id)
+        """,
+    ),
   ]
 }

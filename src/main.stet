@@ -13,6 +13,7 @@ import ./access { Role }
 import ./accounts
 import ./database
 import ./failures
+import ./history
 import ./packages
 import ./promotions
 import ./uploads
@@ -24,6 +25,7 @@ fn add_routes(edit router: http.Router<Text>) {
   packages.add_routes(edit router)
   uploads.add_routes(edit router)
   promotions.add_routes(edit router)
+  history.add_routes(edit router)
   router.health("/healthz", () => true)
 }
 

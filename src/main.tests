@@ -1,4 +1,5 @@
 // These tests run the real server beside an empty database, on a simulated network and clock.
+import error
 import json { Json }
 import keys { FakeKeys }
 import sql
@@ -351,8 +352,53 @@ test "a batch moves whole or not at all, whatever fails" {
     has_moved = area("stable") == "app 2.0.0, lib 2.0.0"
     expect has_moved or area("stable") == "app 1.0.0, lib 1.0.0"
     if reply.end is :status(201) { expect has_moved }
+    expect ann.get("/promotions").int_at("items.size") == if has_moved { 2 } else { 1 }
 
     // The lock isn't left held, so the batch can be sent again.
     expect promote(ann, ["lib 2", "app 2"]).status() == if has_moved { 409 } else { 201 }
+  })
+}
+
+// ## History
+
+test "the history has each promotion that went through, and what it replaced" {
+  with_server(() => {
+    ann = maintainer_of("ann", ["lib 1", "lib 2", "app 1, requires lib >=2"])
+    expect promote(ann, ["lib 1"]).int_at("id") == 1 and promote(ann, ["app 1"]).status() == 409
+    wait(2h)
+    second = promote(ann, ["lib 2", "app 1"])
+    expect second.json_at("versions")
+      == `[{"package":"app","version":"1.0.0"},{"package":"lib","version":"2.0.0","replaced":"1.0.0"}]`
+    expect second.text_at("promoted_at").starts_with("2027-03-01T11:")
+
+    // A handover doesn't rewrite it.
+    _ = assign(admin(), "lib", "admin")
+    expect admin().get("/promotions/2").body == second.body
+      and second.text_at("promoted_by") == "ann"
+    expect ann.get("/promotions/3").status() == 404
+    expect ann.get("/promotions?package=lib").int_at("items.size") == 2
+    expect ann.get("/promotions?package=app").text_at("items.0.id") == "2"
+  })
+}
+
+test "the database itself refuses to rewrite a version or its history" {
+  with_server(() => {
+    ann = maintainer_of("ann", ["lib 1, provides api", "app 1"])
+    _ = promote(ann, ["lib 1"])
+    statements: List<Sql> = [
+      "update version set area = 'stable' where area = 'testing'",
+      "update version set area = 'superseded' where area = 'stable'",
+      "update version set number = '9.0.0'",
+      "update relation set name = 'other'",
+      "delete from relation",
+      "update promotion set promoted_by = 1",
+      "delete from promotion_move",
+    ]
+    with db.Pool = db.new_pool(), db.Db = test_db.of_scene() {
+      expect db.execute("update promotion_counter set latest = latest") == 1
+      for statement in statements {
+        expect db.execute(db.unchecked(copy statement)) fails error.Error { status: 500, .. }
+      }
+    }
   })
 }

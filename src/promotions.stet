@@ -9,6 +9,7 @@ import ./access { Turn }
 import ./catalog { Entry }
 import ./failures
 import ./gate { Refusal }
+import ./history
 import ./names { Name }
 import ./releases { Release }
 import ./versions { Version }
@@ -33,8 +34,6 @@ data Batch is Json { versions: List<Item> }
     Set.of(versions.map(item => item.package)).size == versions.size,
     "a batch can have only one version of each package"
 
-data Promoted is Json { id: Int }
-
 // Promotions take turns anyway, so they queue here, where they don't hold a database connection.
 fn promote(caller: SignedIn<Text>, request: http.Request, batch: Batch) -> http.Response {
   slots.run_when_free("promotions", () => 1, max_wait, () => {
@@ -55,7 +54,7 @@ fn try_to_promote(
   caller: SignedIn<Text>,
   request: http.Request,
   batch: Batch,
-) -> Promoted {
+) -> history.Promotion {
   // Stable is read only once it's locked, and changed only once the gate has allowed that.
   claim before catalog.stable_entries(_) { access.wait_for_turn returned _ }
   claim before save(_, _, _, _) { gate.refusal returned none }
@@ -63,7 +62,7 @@ fn try_to_promote(
   packages = access.lock_own_packages(edit tx, caller, batch.versions.map(item => item.package))
 
   // Stable can't change between here and the commit.
-  turn = access.wait_for_turn(edit tx)
+  turn = access.wait_for_turn(edit tx, caller)
   entering = find_in_testing(edit tx, batch)
   current = catalog.stable_entries(edit tx)
   before = catalog.releases_of(edit tx, current)
@@ -73,7 +72,7 @@ fn try_to_promote(
   }
 
   save(edit tx, turn, packages, entering)
-  Promoted { id: turn.number }
+  history.find(edit tx, turn.number)
 }
 
 fn find_in_testing(edit tx: Tx, batch: Batch) -> List<Entry> {
@@ -102,11 +101,12 @@ fn find_in_testing(edit tx: Tx, batch: Batch) -> List<Entry> {
 }
 
 fn save(edit tx: Tx, turn: Turn, packages: [access.OwnPackage], entering: [Entry]) {
+  ids = entering.map(entry => entry.id)
+  history.record(edit tx, turn, ids)
+
   versions = access.versions_to_promote(turn, packages)
   tx.execute("update {versions} set area = 'superseded' where area = 'stable'")
-  tx.must_change(
-    "update {versions} set area = 'stable' where id = any({entering.map(entry => entry.id)})"
-  )
+  tx.must_change("update {versions} set area = 'stable' where id = any({ids})")
 }
 
 data Broken is Json {
