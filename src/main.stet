@@ -14,6 +14,7 @@ import ./accounts
 import ./database
 import ./failures
 import ./history
+import ./impact
 import ./packages
 import ./promotions
 import ./uploads
@@ -26,6 +27,7 @@ fn add_routes(edit router: http.Router<Text>) {
   uploads.add_routes(edit router)
   promotions.add_routes(edit router)
   history.add_routes(edit router)
+  impact.add_routes(edit router)
   router.health("/healthz", () => true)
 }
 

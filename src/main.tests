@@ -402,3 +402,32 @@ test "the database itself refuses to rewrite a version or its history" {
     }
   })
 }
+
+// ## Dependents
+
+test "a package's stable dependents are listed with their maintainers, nearest first" {
+  with_server(() => {
+    ann = maintainer_of("ann", [
+      "tls 3",
+      "exim 4, provides mail, requires tls",
+      "draft 1, requires tls",
+    ])
+    bo = maintainer_of("bo", ["cron 1, requires mail", "cron 2", "loner 1, conflicts tls"])
+    _ = promote(ann, ["tls 3", "exim 4"])
+    _ = promote(bo, ["cron 1", "loner 1"])
+
+    reply = bo.get("/packages/tls/dependents")
+    expect reply.int_at("dependents.size") == 2
+    expect reply.json_at("dependents.0")
+      == `{"package":"exim","version":"4.0.0","maintainer":"ann","is_direct":true,"through":"tls"}`
+    expect reply.json_at("dependents.1")
+      == `{"package":"cron","version":"1.0.0","maintainer":"bo","is_direct":false,"through":"exim"}`
+
+    // What a superseded version required no longer counts.
+    _ = promote(bo, ["cron 2"])
+    expect bo.get("/packages/tls/dependents").int_at("dependents.size") == 1
+    expect bo.get("/packages/draft/dependents").body == `{"dependents":[]}`
+    expect bo.get("/packages/nothing/dependents").status() == 404
+    expect anonymous().get("/packages/tls/dependents").status() == 401
+  })
+}

@@ -15,7 +15,9 @@ pub fn add_routes(edit router: http.Router<Text>) {
   router.query("GET /packages", list)
 }
 
-data Package is Json, Row { name: Text, maintainer: Text }
+pub data Package { name: Text, maintainer: Text }
+pub Package is Json
+pub Package is Row
 
 fn all() -> sql.Rows<Package> {
   """
@@ -25,7 +27,7 @@ fn all() -> sql.Rows<Package> {
 }
 
 // Fails with 404 if there's no such package.
-fn find(edit tx: Tx, name: Name) -> Package {
+pub fn find(edit tx: Tx, name: Name) -> Package {
   error.found(tx.one<Package>("select * from {all()} found where name = {name}"))
 }
 
