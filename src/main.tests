@@ -2,12 +2,16 @@
 import error
 import json { Json }
 import keys { FakeKeys }
+import random
 import sql
 import tasks
+import server/access_test { Customer }
 import server/db { Schema }
 import server/scenarios { Reply, TestClient, anonymous, as_user, wait }
 import server/test_db
+import ./model
 import ./notation
+import ./releases { Release }
 
 with scenarios
 
@@ -96,8 +100,9 @@ test "packages are listed by name, a page at a time" {
 // ## Uploads
 
 // `text` is written as notation.tests describes.
-fn upload(client: TestClient, text: Str) -> Reply {
-  release = notation.release(text)
+fn upload(client: TestClient, text: Str) -> Reply { upload_release(client, notation.release(text)) }
+
+fn upload_release(client: TestClient, release: Release) -> Reply {
   body = json.object()
     .put("version", release.version)
     .put("requires", release.requires)
@@ -430,4 +435,72 @@ test "a package's stable dependents are listed with their maintainers, nearest f
     expect bo.get("/packages/nothing/dependents").status() == 404
     expect anonymous().get("/packages/tls/dependents").status() == 401
   })
+}
+
+// ## The whole server
+
+test "over many random batches, stable changes just as the model says" {
+  set_time_limit(2m)
+  with_server(() => {
+    for package in 0..model.package_count { _ = assign(admin(), "p{package}", "admin") }
+
+    var rng = random.new(4), stable = List<Release>(), allowed = 0
+    for round in 0..120 {
+      var batch = List<Release>()
+      first = rng.below(model.package_count - 1)
+      for package in first..=first + rng.below(2) {
+        var release = model.any_release(edit rng, package)
+        release.version.patch = u64(round)
+        expect upload_release(admin(), release).status() == 201
+        batch.push(release)
+      }
+
+      after = stable.filter(kept => batch.all(new => new.name != kept.name)) + batch
+      broken = model.broken(after).map(at => copy after[at].name).sorted()
+      reply = promote(admin(), batch.map(release => release.label()).map(label => label[..]))
+      if broken.is_empty() {
+        expect reply.status() == 201
+        stable = after
+        allowed += 1
+      } else {
+        count = reply.int_at("would_break.size")
+        expect List.filled_by(count, at => reply.text_at("would_break.{at}.package")) == broken
+      }
+
+      expect area("stable") == stable.map(release => release.label()).sorted().join(", ")
+    }
+
+    expect 20 < allowed < 100
+  })
+}
+
+fn set_up_maintainer(name: Str) -> Customer {
+  client =
+    maintainer_of(name, ["{name}-lib 1", "{name}-app 1, requires {name}-lib", "{name}-app 2"])
+  _ = promote(client, ["{name}-lib 1", "{name}-app 1"])
+  _ = promote(maintainer_of("rival-of-{name}", ["rival-{name} 1", "rival-{name} 2"]), [
+    "rival-{name} 1",
+  ])
+  _ = client.get("/promotions?after={client.get("/promotions?limit=1").text_at("next")}")
+  _ = client.get("/packages/{name}-lib/dependents")
+  _ = client.get("/packages/{name}-lib/versions/1")
+  Customer {
+    people: [client],
+    staff: [admin()],
+    refused: [(client, "POST /accounts/*"), (client, "PUT /packages/*")],
+    never_changes: [
+      ([client], "select id, name, role, token_hash::text from account"),
+      ([client], "select * from package"),
+      (
+        [client],
+        "select version.* from version join package on package.id = package_id where name not like {name} || '-%'",
+      ),
+    ],
+  }
+}
+
+// This finds each route by itself, including any that's added later. Everyone may read everything.
+test "no route lets a maintainer change accounts, ownership or another's package" {
+  set_time_limit(5m)
+  access_test.run(with_server, set_up_maintainer, [:shared("/*")], read_rows: test_db.rows)
 }
