@@ -14,7 +14,7 @@ import ./names { Name }
 import ./releases { Release }
 import ./versions { Version }
 
-// The steps that the search may take for one batch, which is a few seconds' work.
+// The steps that the search may take for one batch, which is a second or two of work.
 const search_budget = 20_000_000
 
 // How long a batch may wait behind others.

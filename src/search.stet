@@ -37,6 +37,8 @@ type Search {
   // Every other lesson is filed under one of its packages that isn't chosen, since it can't apply
   // before that one is tried.
   waiting: List<List<Size>>,
+  // How many lessons each package is in.
+  troubles: List<Int>,
   steps_left: Int,
 }
 
@@ -55,6 +57,7 @@ pub fn run(stable: [Release], edit lessons: Lessons, wanted: [Size], budget: Int
     places: List.filled(stable.size, none),
     verdicts: List.filled(stable.size, none),
     waiting: List.filled(stable.size, []),
+    troubles: List.filled(stable.size, 0),
     steps_left: budget,
   }
 
@@ -117,17 +120,16 @@ fn Search.meet(edit self, edit lessons: Lessons, need: Need, cursor: Cursor) -> 
   candidates = lessons.candidates(need)
   @steps_left -= candidates.size
 
-  var obstacles = List<Obstacle>()
-  for candidate in candidates {
-    obstacle = @obstacle(lessons, candidate) else {
+  // The one that has caused least trouble is the likeliest to suit the packages still to come.
+  var obstacles = Map<Size, Obstacle>()
+  for candidate in candidates.sorted_by(package => @troubles[package]) {
+    obstacles[candidate] = @obstacle(lessons, candidate) else {
       @choose(candidate, cursor)
       return true
     }
-
-    obstacles.push(obstacle)
   }
 
-  lessons.learn(need, obstacles)
+  lessons.learn(need, candidates.map(candidate => obstacles[candidate]))
   false
 }
 
@@ -181,6 +183,7 @@ fn Search.note_lesson(edit self, lessons: Lessons, id: Size) -> Size {
 
   var latest: Size = 0
   for package in packages {
+    @troubles[package] += 1
     latest = max(latest, @places[package] else panic("a lesson is about chosen packages"))
   }
 

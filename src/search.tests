@@ -83,3 +83,41 @@ test "what's learned about one package doesn't slow down the next" {
     + ["a 1, requires c", "b 1", "c 2, conflicts b"].map(text => release(text))
   expect broken_in(stable, 200_000).size == 5_000
 }
+
+// Each package requires a few earlier ones, some need one of 50 services, and a few rule out one of
+// a service's five rival providers. Only the middle provider is never ruled out.
+fn distribution(size: Int) -> List<Release> {
+  var rng = random.new(5)
+  var stable = List.filled_by(250, at => {
+    release("p{at} 1, provides service{at % 50}, conflicts service{at % 50}")
+  })
+
+  for at in 250..size {
+    var next = release("p{at} 1")
+    for _ in 0..5 {
+      earlier = at * rng.below(10_000).pow(3) / 10_000.pow(3)
+      if earlier >= 250 { next.requires.push(Relation { name: "p{earlier}" }) }
+    }
+
+    if rng.below(10) == 0 {
+      next.requires.push(Relation { name: "service{rng.below(50)}" })
+    }
+
+    if rng.below(20) == 0 {
+      next.conflicts.push(Relation { name: "p{(150 + rng.below(200)) % 250}" })
+    }
+
+    stable.push(next)
+  }
+
+  stable
+}
+
+test "a whole distribution takes a few dozen steps for each package" {
+  expect broken_in(distribution(60_000), 4_000_000) == []
+}
+
+test "so do very many packages that all conflict with each other" {
+  rivals = List.filled_by(10_000, at => release("p{at} 1, provides mail, conflicts mail"))
+  expect broken_in(rivals, 300_000) == []
+}
