@@ -1,7 +1,9 @@
 // Shows which stable packages depend on a package, and who maintains them.
+import error
 import json { Json }
 import server/db
 import server/http { SignedIn }
+import server/slots
 import server/verbs { Verbs }
 import ./catalog
 import ./dependents
@@ -11,7 +13,7 @@ import ./versions { Version }
 
 pub fn add_routes(edit router: http.Router<Text>) {
   router.with(http.Options { cpu: 10s, memory: 1 << 30 }, group => {
-    group.query("GET /packages/:name/dependents", list)
+    group.read("GET /packages/:name/dependents", list)
   })
 }
 
@@ -26,8 +28,14 @@ data Dependent is Json {
 
 data Impact is Json { dependents: List<Dependent> }
 
+// Each answer reads all of stable, so only two are worked out at once.
+fn list(_: SignedIn<Text>, name: Name) -> Impact {
+  slots.run_when_free("dependents", () => 2, 20s, () => db.snapshot(tx => find(edit tx, name)))
+    else fail error.unavailable("too many of these requests are waiting", code: "busy")
+}
+
 // Nearest first. Nothing in stable can depend on a package that has no stable version.
-fn list(_: SignedIn<Text>, edit tx: db.Tx, name: Name) -> Impact {
+fn find(edit tx: db.Tx, name: Name) -> Impact {
   _ = packages.find(edit tx, name)
   entries = catalog.stable_entries(edit tx)
   start = entries.find_where(entry => entry.package == name) else return Impact { dependents: [] }
