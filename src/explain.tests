@@ -60,3 +60,6 @@ test "an explanation says when it's cut short" {
   expect explained(stable, 3)
     == Explanation { reasons: copy whole.reasons[..3], is_cut_short: true }
 }
+
+expect reasons(["app 1, requires lib, conflicts lib", "lib 2, provides lib"])[0]
+  == "app 1.0.0 requires lib, which only lib 2.0.0 would meet"

@@ -63,7 +63,9 @@ pub fn Lessons.candidates(self, need: Need) -> List<Size> {
   }
 
   requirement = @requirement(need)
-  @offering(requirement.name).filter(package => @stable[package].matches(requirement))
+  var found = @offering(requirement.name).filter(package => @stable[package].matches(requirement))
+  found.dedup()  // A package that provides its own name is listed twice.
+  found
 }
 
 // The packages that an obstacle keeps from being installed together.
