@@ -18,3 +18,22 @@
 5. A refusal names what would break and why, and never blames a package that could be installed.
 6. The list of a package's dependents leaves none out, however indirect.
 7. An uploaded version never changes, and the history accounts for everything in stable.
+
+## Other rules
+- A package has one maintainer. An administrator uploads and promotes only packages assigned to them.
+- Everyone who is signed in can read the whole repository.
+- Replacing a token is how to revoke one. `ADMIN_TOKEN` only stops working when that setting changes.
+- Names are 1 to 100 of a-z, 0-9, `+`, `-`, `.`, `_` and single spaces, and start with a letter or digit.
+- Testing accepts any version, even one that can't be installed or whose range holds no version.
+- A version that's lower than the stable one may be promoted. A superseded one can't come back, so to
+  roll back, upload it again under a new number.
+- Nothing is ever removed from stable, except by being replaced.
+- A package never conflicts with itself, and may meet its own requirement.
+- A conflict with a name also rules out everything that provides it, whatever the range.
+- A package counts as a dependent even if another provider could meet its requirement. A package isn't
+  its own dependent, and one with no stable version has none.
+- A refusal's explanations share 10,000 sentences, with at least three each. One that's longer is
+  marked `is_cut_short`. If the search gave up, `undecided` names where, and more may break than is listed.
+- Refused batches aren't in the history. A batch that's sent again after it went through gets 409
+  `not_in_testing`. The `idempotency-key` header is ignored.
+- A batch may be up to 1 MiB, and any other request 64 KiB.

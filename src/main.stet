@@ -20,7 +20,7 @@ import ./promotions
 import ./uploads
 
 fn add_routes(edit router: http.Router<Text>) {
-  // No write can take effect twice, so a client may simply send one again.
+  // A repeated upload or promotion is refused, so a client may simply send one again.
   router.ignore_idempotency_keys()
   accounts.add_routes(edit router)
   packages.add_routes(edit router)
