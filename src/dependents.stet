@@ -41,8 +41,6 @@ pub fn of(stable: [Release], starts: [Size]) -> Walk {
   for start in starts { walk.reach(start, start) }
 
   while next < walk.found.size {
-    invariant walk.is_in_order(stable.size)
-    invariant every start in starts { walk.has(start) }
     invariant every package in walk.found[..next] { has_dependents_of(walk, stable, package) }
 
     walk.reach_dependents(stable, requirers, walk.found[next])
@@ -85,7 +83,6 @@ fn Walk.reach_dependents(edit self, stable: [Release], requirers: NameIndex, pac
 
   others = requirers_of(requirers, stable[package])
   for at, other in others {
-    invariant @continues(old self)
     invariant every done in others[..at] {
       done < stable.size and if depends_on(stable[done], stable[package]) { @has(done) }
     }

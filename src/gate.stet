@@ -107,6 +107,8 @@ fn packages_at_risk(before: [Release], after: [Release]) -> List<Size> {
   }
 
   affected = dependents.of(before, changed)
+
+  // This is why the rest needn't be searched for.
   prove is_fenced_off(before, after, affected)
   prove every package in 0..before.size {
     if is_installable(before, package) and not affected.has(package) {
@@ -145,7 +147,6 @@ proof fn stays_installable(before: [Release], after: [Release], affected: Walk, 
   } by {
     kept = chosen.filter(member => not affected.has(member))
     still_works(before, after, affected, chosen, kept)
-    installs.shows_installable(after, kept, package)
   }
 }
 

@@ -22,18 +22,15 @@ pub spec fn is_installable(stable: [Release], package: Size) -> Bool {
   any chosen: List<Size> { chosen.has(package) and is_installation(stable, chosen) }
 }
 
-pub proof fn shows_installable(stable: [Release], chosen: List<Size>, package: Size) {
-  require chosen.has(package), is_installation(stable, chosen)
-  claim is_installable(stable, package)
-}
-
 // Takes time in proportion to the chosen packages' relations.
 pub fn can_install_together(stable: [Release], chosen: [Size]) -> Bool {
   claim result == is_installation(stable, chosen)
 
   if chosen.any(package => package >= stable.size) { return false }
   index = name_index.of_offers(stable, chosen)
-  for package in chosen {
+  for at, package in chosen {
+    invariant every done in chosen[..at] { is_content(stable, chosen, done) }
+
     for need in stable[package].requires {
       if not index.under(need.name).any(other => stable[other].matches(need)) { return false }
     }

@@ -121,6 +121,7 @@ spec fn rules_out(stable: [Release], packages: Set<Size>, candidate: Size) -> Bo
   }
 }
 
+// An installation meets the need with some candidate, which `packages` together rule out.
 proof fn lacks_one(
   stable: [Release],
   packages: Set<Size>,
@@ -138,13 +139,6 @@ proof fn lacks_one(
 
   require every candidate in candidates { rules_out(stable, packages, candidate) }
   claim any package in packages { not chosen.has(package) }
-
-  requirement = stable[need.package].requires[need.requirement]
-  prove any other in chosen { stable[other].matches(requirement) }
-  if chosen.first_where(other => stable[other].matches(requirement)) is some(other) {
-    prove candidates.has(other)
-    prove rules_out(stable, packages, other)
-  }
 }
 
 fn add_others(edit packages: Set<Size>, more: [Size], candidate: Size) {
