@@ -97,5 +97,8 @@ pub Migrations is db.Schema {
         and (area = 'superseded') = exists (select 1 from promotion_move where replaced_id = version.id)
         """,
     ),
+    db_rules.on_delete("version_is_never_deleted", "version", "false"),
+    db_rules.on_delete("promotion_is_never_deleted", "promotion", "false"),
+    db_rules.on_delete("move_is_never_deleted", "promotion_move", "false"),
   ]
 }

@@ -386,25 +386,92 @@ test "the history has each promotion that went through, and what it replaced" {
   })
 }
 
-test "the database itself refuses to rewrite a version or its history" {
+// ## What the database refuses, whoever asks
+
+// Versions 1 to 3 were promoted together, and then 4 replaced 1. Versions 5 and 6 are in testing.
+fn with_history(scene: fn()) {
   with_server(() => {
-    ann = maintainer_of("ann", ["lib 1, provides api", "app 1"])
-    _ = promote(ann, ["lib 1"])
-    statements: List<Sql> = [
-      "update version set area = 'stable' where area = 'testing'",
-      "update version set area = 'superseded' where area = 'stable'",
-      "update version set number = '9.0.0'",
-      "update relation set name = 'other'",
-      "delete from relation",
-      "update promotion set promoted_by = 1",
-      "delete from promotion_move",
-    ]
+    ann = maintainer_of("ann", [
+      "lib 1",
+      "app 1, requires lib",
+      "loner 1",
+      "lib 2, provides api",
+      "draft 1",
+      "lib 3",
+    ])
+    expect promote(ann, ["lib 1", "app 1", "loner 1"]).status() == 201
+    expect promote(ann, ["lib 2"]).status() == 201
+    scene()
+  })
+}
+
+// Naming the rule shows that the statement didn't fail for another reason, such as a typo.
+fn expect_to_break(rule: Str, statement: Sql) {
+  with db.Pool = db.new_pool(), db.Db = test_db.of_scene() {
+    _ = db.execute(db.unchecked(copy statement)) catch error.Error(e) {
+      expect e.status == 500 and "{e.code} {e}".contains(rule)
+      return
+    }
+  }
+
+  panic("the database accepted it")
+}
+
+test "the database itself refuses to rewrite a version or its history" {
+  with_history(() => {
     with db.Pool = db.new_pool(), db.Db = test_db.of_scene() {
       expect db.execute("update promotion_counter set latest = latest") == 1
-      for statement in statements {
-        expect db.execute(db.unchecked(copy statement)) fails error.Error { status: 500, .. }
-      }
     }
+
+    expect_to_break("history_accounts_for_area", "update version set area = 'stable' where id = 5")
+    expect_to_break(
+      "history_accounts_for_area",
+      "update version set area = 'superseded' where id = 2",
+    )
+    expect_to_break(
+      "version_only_moves_forward",
+      "update version set number = '9.0.0' where id = 5",
+    )
+    expect_to_break("relation_never_changes", "update relation set name = 'other'")
+    expect_to_break("promotion_never_changes", "update promotion set promoted_by = 1")
+    expect_to_break("move_never_changes", "update promotion_move set promotion_id = 1")
+  })
+}
+
+test "nothing is deleted from the versions or the history" {
+  with_history(() => {
+    expect_to_break("relation_is_never_deleted", "delete from relation")
+    expect_to_break("version_is_never_deleted", "delete from version where id = 5")
+    expect_to_break("history_accounts_for_area", "delete from promotion_move")
+
+    // Each of these leaves nothing behind for `history_accounts_for_area` to object to.
+    expect_to_break(
+      "is_never_deleted",
+      """
+        with gone as (delete from promotion_move where version_id = 3 returning version_id)
+        delete from version where id in (select version_id from gone)
+        """,
+    )
+    expect_to_break(
+      "promotion_is_never_deleted",
+      """
+        with gone as (delete from promotion where id = 1 returning *)
+        insert into promotion (id, promoted_by, promoted_at) select id, 1, promoted_at from gone
+        """,
+    )
+    expect_to_break(
+      "move_is_never_deleted",
+      """
+        with gone as (delete from promotion_move where version_id = 3 returning version_id)
+        insert into promotion_move (promotion_id, version_id) select 2, version_id from gone
+        """,
+    )
+
+    // A table that has a rule can't be truncated. That error has a code, and doesn't name the rule.
+    expect_to_break("55000", "truncate relation")
+    expect_to_break("55000", "truncate promotion_move")
+    expect_to_break("55000", "truncate account cascade")
+    expect area("stable") == "app 1.0.0, lib 2.0.0, loner 1.0.0"
   })
 }
 
