@@ -100,5 +100,45 @@ pub Migrations is db.Schema {
     db_rules.on_delete("version_is_never_deleted", "version", "false"),
     db_rules.on_delete("promotion_is_never_deleted", "promotion", "false"),
     db_rules.on_delete("move_is_never_deleted", "promotion_move", "false"),
+
+    // `xmin` names the transaction that last wrote a row, and a version in testing or a promotion
+    // is only written once. A savepoint counts as another transaction, so there mustn't be one
+    // between.
+    db_rules.on_insert(
+      "relation_comes_with_its_version",
+      "relation",
+      "exists (select 1 from version where id = new.version_id and area = 'testing' and xmin = new.xmin)",
+    ),
+    db_rules.on_insert(
+      "move_comes_with_its_promotion",
+      "promotion_move",
+      "exists (select 1 from promotion where id = new.promotion_id and xmin = new.xmin)",
+    ),
+    db_rules.on_insert(
+      "move_replaces_its_own_package",
+      "promotion_move",
+      """
+        new.replaced_id is null or new.replaced_id <> new.version_id
+          and (select package_id from version where id = new.replaced_id)
+            = (select package_id from version where id = new.version_id)
+        """,
+    ),
+    db_rules.on_update(
+      "version_keeps_its_origin",
+      "version",
+      "new.id = old.id and new.uploaded_by = old.uploaded_by and new.uploaded_at = old.uploaded_at",
+    ),
+
+    // Requirements go by name, so a new name would change every version of the package.
+    db_rules.on_update(
+      "package_keeps_its_name",
+      "package",
+      "new.id = old.id and new.name = old.name",
+    ),
+    db_rules.on_delete(
+      "package_outlasts_its_versions",
+      "package",
+      "not exists (select 1 from version where package_id = old.id)",
+    ),
   ]
 }

@@ -475,6 +475,78 @@ test "nothing is deleted from the versions or the history" {
   })
 }
 
+test "nothing is added to a version once it's uploaded" {
+  with_history(() => {
+    // One is superseded, one is stable and one is in testing.
+    for id in [1, 2, 5] {
+      expect_to_break(
+        "relation_comes_with_its_version",
+        """
+          insert into relation (version_id, kind, position, name) values ({id}, 'requires', 9, 'nothing')
+          """,
+      )
+    }
+
+    // Promoting a version writes its row again, which doesn't reopen it.
+    expect_to_break(
+      "relation_comes_with_its_version",
+      """
+        with made as (insert into promotion (id, promoted_by, promoted_at) values (3, 1, now())),
+          moved as (insert into promotion_move (promotion_id, version_id) values (3, 5)),
+          added as (insert into relation (version_id, kind, position, name) values (5, 'requires', 0, 'nothing'))
+        update version set area = 'stable' where id = 5
+        """,
+    )
+  })
+}
+
+// A promotion of version 5 that's in order, but for `change`.
+fn promoting_draft(change: Sql) -> Sql {
+  """
+    with made as (insert into promotion (id, promoted_by, promoted_at) values (3, 1, now())),
+      moved as (insert into promotion_move (promotion_id, version_id) values (3, 5))
+    update version set area = 'stable', {change} where id = 5
+    """
+}
+
+test "a version keeps its uploader, its time and its package's name" {
+  with_history(() => {
+    expect_to_break("version_keeps_its_origin", promoting_draft("uploaded_by = 1"))
+    expect_to_break("version_keeps_its_origin", promoting_draft("uploaded_at = '2001-01-01'"))
+    expect_to_break(
+      "package_keeps_its_name",
+      "update package set name = 'other' where name = 'lib'",
+    )
+    expect_to_break(
+      "package_outlasts_its_versions",
+      """
+        with gone as (delete from package where name = 'lib' returning *)
+        insert into package (id, name, maintainer_id) select id, 'other', maintainer_id from gone
+        """,
+    )
+  })
+}
+
+test "a move can't join an earlier promotion, or push another package out of stable" {
+  with_history(() => {
+    expect_to_break(
+      "move_comes_with_its_promotion",
+      """
+        with moved as (insert into promotion_move (promotion_id, version_id) values (1, 5))
+        update version set area = 'stable' where id = 5
+        """,
+    )
+    expect_to_break(
+      "move_replaces_its_own_package",
+      """
+        with made as (insert into promotion (id, promoted_by, promoted_at) values (3, 1, now())),
+          moved as (insert into promotion_move (promotion_id, version_id, replaced_id) values (3, 5, 3))
+        update version set area = case id when 5 then 'stable' else 'superseded' end where id in (3, 5)
+        """,
+    )
+  })
+}
+
 // ## Dependents
 
 test "a package's stable dependents are listed with their maintainers, nearest first" {
