@@ -20,6 +20,14 @@ pub data Release {
 // Whether this release meets that requirement, or is what that conflict is with. A provided name
 // has no version, so it matches any range.
 pub fn Release.matches(self, relation: Relation) -> Bool {
+  // A virtual name satisfies anything that requires it.
+  claim if @provides.has(relation.name) { result }
+
+  // Otherwise only the package of that name will do, and just if its version is in the range.
+  claim if not @provides.has(relation.name) {
+    if @name == relation.name { result == relation.range.has(@version) } else { not result }
+  }
+
   @provides.has(relation.name) or (@name == relation.name and relation.range.has(@version))
 }
 

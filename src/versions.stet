@@ -6,6 +6,23 @@ import sql { Row }
 pub data Version { major: u64, minor: u64 = 0, patch: u64 = 0 }
 pub Version is Ordered
 
+pub spec fn Version.is_before(self, other: Version) -> Bool {
+  if @major != other.major { return @major < other.major }
+  if @minor != other.minor { return @minor < other.minor }
+  @patch < other.patch
+}
+
+// `<` goes by the order of the fields, so this keeps them from being rearranged.
+pub proof fn are_ordered_from_the_left(a: Version, b: Version) {
+  claim (a < b) == a.is_before(b)
+
+  // Two versions are never tied, unless they're the same.
+  claim a == b or (a < b) != (b < a)
+}
+
+// A version is stored as its text, so this is why the gate sees the one that was uploaded.
+pub proof fn reads_back(version: Version) { claim Version.read(version.text()) == version }
+
 pub Version is Shown {
   fn text(self) -> Text { "{@major}.{@minor}.{@patch}" }
 }
@@ -38,11 +55,25 @@ pub Range is Json
 pub Range is Row
 
 pub fn Range.has(self, version: Version) -> Bool {
+  claim result
+    == ((if @at_least is some(low) { low.is_before(version) or low == version })
+      and (if @above is some(low) { low.is_before(version) })
+      and (if @at_most is some(high) { version.is_before(high) or version == high })
+      and (if @below is some(high) { version.is_before(high) }))
+
   if @at_least is some(bound) and version < bound { return false }
   if @above is some(bound) and version <= bound { return false }
   if @at_most is some(bound) and version > bound { return false }
   if @below is some(bound) and version >= bound { return false }
   true
+}
+
+// A range has no holes, and one that's split at a version loses nothing and has nothing twice.
+pub proof fn ranges_fit_together(range: Range, a: Version, b: Version, c: Version) {
+  claim if a < b < c and range.has(a) and range.has(c) { range.has(b) }
+  claim Range { below: a }.has(b) != Range { at_least: a }.has(b)
+  claim Range { at_most: a }.has(b) != Range { above: a }.has(b)
+  claim Range { at_least: a, at_most: a }.has(b) == (a == b)
 }
 
 // Such as [">= 1.2.0", "< 2.0.0"].
