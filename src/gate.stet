@@ -6,16 +6,61 @@ import ./lessons { Lessons }
 import ./releases { Release }
 import ./search
 
+spec fn has_each_name_once(releases: [Release]) -> Bool {
+  every j in 0..releases.size {
+    every i in 0..j { releases[i].name != releases[j].name }
+  }
+}
+
+spec fn names(batch: [Release], release: Release) -> Bool {
+  any other in batch { other.name == release.name }
+}
+
+// `after` has the whole batch and the packages that it doesn't name, once each, and nothing else.
+spec fn is_outcome(after: [Release], stable: [Release], batch: [Release]) -> Bool {
+  has_each_name_once(after)
+    and (every release in batch { after.has(release) })
+    and (every release in stable { names(batch, release) or after.has(release) })
+    and every release in after {
+      batch.has(release) or (stable.has(release) and not names(batch, release))
+    }
+}
+
 // Stable as it would be. A release takes the place of the one with its name, or goes at the end.
 pub fn with_batch(stable: [Release], batch: [Release]) -> List<Release> {
+  claim if has_each_name_once(stable) and has_each_name_once(batch) {
+    is_outcome(result, stable, batch)
+  }
+
+  // Each package keeps its position, so the gate can tell which ones have changed.
+  claim result.size >= stable.size
+  claim every at in 0..stable.size { result[at].name == stable[at].name }
+
   var places = Map<Str, Size>(), after = copy stable
-  for at, release in stable { places[release.name] = at }
-  for release in batch {
+  for at, release in stable {
+    invariant is_index_of(places, stable[..at])
+
+    places[release.name] = at
+  }
+
+  for done, release in batch {
+    invariant is_index_of(places, after)
+    invariant after.size >= stable.size
+    invariant every at in 0..stable.size { after[at].name == stable[at].name }
+    invariant if has_each_name_once(stable) and has_each_name_once(batch) {
+      is_outcome(after, stable, batch[..done])
+    }
+
     at = places.get_or_insert(release.name, after.size)
     if at == after.size { after.push(release) } else { after[at] = release }
   }
 
   after
+}
+
+spec fn is_index_of(places: Map<Str, Size>, releases: [Release]) -> Bool {
+  (every release in releases { places.has(release.name) })
+    and every name, at in places { at < releases.size and releases[at].name == name }
 }
 
 pub spec fn is_all_installable(stable: [Release]) -> Bool {
