@@ -4,7 +4,24 @@ import ./releases { Release }
 
 // This holds even if something else would meet the requirement as well.
 pub fn depends_on(release: Release, other: Release) -> Bool {
+  claim result == any need in release.requires { other.matches(need) }
+
   release.requires.any(need => other.matches(need))
+}
+
+// The package is one of `starts`, or depends on one of them, directly or indirectly.
+pub spec fn leads_to(stable: [Release], package: Size, starts: [Size]) -> Bool {
+  any hops: Size { leads_in(stable, package, starts, hops) }
+}
+
+spec fn leads_in(stable: [Release], package: Size, starts: [Size], hops: Int) -> Bool {
+  decreases max(hops, 0)
+
+  if package >= stable.size { return false }
+  if hops <= 0 { return starts.has(package) }
+  any next in 0..stable.size {
+    depends_on(stable[package], stable[next]) and leads_in(stable, next, starts, hops - 1)
+  }
 }
 
 // `through` has an item for each package. It's the next package on a shortest way to a start, or
@@ -22,6 +39,19 @@ spec fn has_dependents_of(walk: Walk, stable: [Release], package: Size) -> Bool 
   }
 }
 
+// `next` is a step from the package toward a start, and is itself a start if any step could be.
+pub spec fn is_way(stable: [Release], starts: [Size], package: Size, next: Size) -> Bool {
+  if starts.has(package) { return next == package }
+  package < stable.size
+    and next < stable.size
+    and next != package
+    and depends_on(stable[package], stable[next])
+    and leads_to(stable, next, starts)
+    and starts.has(next) == any start in starts {
+      start < stable.size and depends_on(stable[package], stable[start])
+    }
+}
+
 pub fn of(stable: [Release], starts: [Size]) -> Walk {
   proved require every start in starts { start < stable.size }
   claim result.through.size == stable.size
@@ -32,27 +62,101 @@ pub fn of(stable: [Release], starts: [Size]) -> Walk {
     if result.has(package) { has_dependents_of(result, stable, package) }
   }
 
-  claim every package in 0..stable.size {
-    if result.has(package) { result.found.has(package) }
+  // It finds the starts and their dependents, and nothing else.
+  claim every package in 0..stable.size { result.has(package) == leads_to(stable, package, starts) }
+
+  // `found` lists just those, once each.
+  claim result.is_in_order(stable.size)
+
+  claim every package, through in result.through {
+    if through is some(next) { is_way(stable, starts, package, next) }
   }
 
   requirers = index_requirers(stable)
   var walk = Walk { through: List.filled(stable.size, none) }, next: Size = 0
-  for start in starts { walk.reach(start, start) }
+  for at, start in starts {
+    invariant walk.is_in_order(stable.size)
+    invariant every package in starts[..at] { walk.has(package) }
+    invariant every package in walk.found {
+      starts.has(package) and walk.through[package] == package
+    }
 
+    walk.reach(start, start)
+  }
+
+  spec start_count = walk.found.size
+  prove every start in starts { leads_in(stable, start, starts, 0) }
   while next < walk.found.size {
+    invariant walk.is_in_order(stable.size) and next <= walk.found.size
+    invariant start_count <= walk.found.size
+    invariant every at in 0..start_count { starts.has(walk.found[at]) }
+    invariant every start in starts { walk.found[..start_count].has(start) }
     invariant every package in walk.found[..next] { has_dependents_of(walk, stable, package) }
+    invariant every at, package in walk.found {
+      any hops in 0..=at { leads_in(stable, package, starts, hops) }
+    }
 
+    invariant every package, through in walk.through {
+      if through is some(step) { is_way(stable, starts, package, step) }
+    }
+
+    spec earlier = walk
+    spec from = walk.found[next]
     walk.reach_dependents(stable, requirers, walk.found[next])
+    prove leads_to(stable, from, starts)
+    prove every at in earlier.found.size..walk.found.size {
+      any hops in 0..=at { leads_in(stable, walk.found[at], starts, hops) }
+    } by {
+      one_hop_more(stable, starts, walk.found[at], from, next)
+    }
+
+    prove if not starts.has(from) {
+      every start in starts { has_dependents_of(earlier, stable, start) }
+    }
+
     next += 1
+  }
+
+  prove every package in 0..stable.size {
+    every hops: Size {
+      if leads_in(stable, package, starts, hops) { walk.has(package) }
+    }
+  } by {
+    misses_none(walk, stable, starts, hops)
   }
 
   walk
 }
 
-spec fn Walk.is_in_order(self, size: Int) -> Bool {
+proof fn one_hop_more(stable: [Release], starts: [Size], package: Size, next: Size, most: Size) {
+  require package < stable.size, next < stable.size, depends_on(stable[package], stable[next])
+  require any hops in 0..=most { leads_in(stable, next, starts, hops) }
+  claim any hops in 0..=most + 1 { leads_in(stable, package, starts, hops) }
+
+  prove every hops in 0..=most {
+    if leads_in(stable, next, starts, hops) { leads_in(stable, package, starts, hops + 1) }
+  }
+}
+
+proof fn misses_none(walk: Walk, stable: [Release], starts: [Size], hops: Size) {
+  require every start in starts { walk.has(start) }
+  require every package in 0..stable.size {
+    if walk.has(package) { has_dependents_of(walk, stable, package) }
+  }
+
+  claim every package in 0..stable.size {
+    if leads_in(stable, package, starts, hops) { walk.has(package) }
+  }
+
+  if hops > 0 { misses_none(walk, stable, starts, hops - 1) }
+}
+
+pub spec fn Walk.is_in_order(self, size: Int) -> Bool {
   @through.size == size
-    and (every package in @found { package < size })
+    and (every package in @found { @has(package) })
+    and (every j in 0..@found.size {
+      every i in 0..j { @found[i] != @found[j] }
+    })
     and every package in 0..@through.size {
       if @has(package) { @found.has(package) }
     }
@@ -63,26 +167,40 @@ spec fn Walk.continues(self, earlier: Walk) -> Bool {
     and @found.size >= earlier.found.size
     and (every at in 0..earlier.found.size { @found[at] == earlier.found[at] })
     and every package in 0..@through.size {
-      if earlier.has(package) { @has(package) }
+      if earlier.has(package) { @through[package] == earlier.through[package] }
     }
 }
 
 fn Walk.reach(edit self, package: Size, through: Size) {
   proved require @is_in_order(@through.size)
   claim @continues(old self) and @has(package)
+  claim every other in 0..@through.size {
+    if @has(other) and not (old self).has(other) { other == package and @through[other] == through }
+  }
 
   if @through[package] is not none { return }
   @through[package] = through
   @found.push(package)
 }
 
+// Whatever the walk has found since `earlier` depends directly on `package`, and goes through it.
+spec fn Walk.came_through(self, earlier: Walk, stable: [Release], package: Size) -> Bool {
+  package < stable.size and every other in 0..stable.size {
+    if @has(other) and not earlier.has(other) {
+      @through[other] == package and depends_on(stable[other], stable[package])
+    }
+  }
+}
+
 fn Walk.reach_dependents(edit self, stable: [Release], requirers: NameIndex, package: Size) {
   proved require @is_in_order(stable.size) and package < stable.size
   proved require lists_requirers(requirers, stable)
   claim @continues(old self) and has_dependents_of(self, stable, package)
+  claim @came_through(old self, stable, package)
 
   others = requirers_of(requirers, stable[package])
   for at, other in others {
+    invariant @continues(old self) and @came_through(old self, stable, package)
     invariant every done in others[..at] {
       done < stable.size and if depends_on(stable[done], stable[package]) { @has(done) }
     }
