@@ -66,6 +66,8 @@ pub fn add(edit tx: Tx, package: OwnPackage, release: Release) -> Bool {
 
 // Returns the release that each entry stands for, in the same order.
 pub fn releases_of(edit tx: Tx, entries: [Entry]) -> List<Release> {
+  claim if succeeds { result.size == entries.size }
+
   ids = entries.map(entry => entry.id)
   rows = tx.all<RelationRow>("""
     select * from {access.relations()} where version_id = any({ids})
