@@ -88,20 +88,29 @@ pub fn refusal(before: [Release], after: [Release], budget: Int) -> Refusal? {
       and (not refused.broken.is_empty() or refused.gave_up_on is not none)
   }
 
+  // Unless the search gave up, a refusal leaves out nothing that would break.
+  claim if is_all_installable(before) and result is some(refused) and refused.gave_up_on is none {
+    every package in 0..after.size {
+      is_installable(after, package) or blames(refused.broken, package)
+    }
+  }
+
   at_risk = packages_at_risk(before, after)
   var known = Lessons(after)
   findings = search.run(after, edit known, at_risk, budget)
   broken = breakages(known)
-  if not broken.is_empty() or findings.gave_up_on is not none {
-    return Refusal { broken, gave_up_on: findings.gave_up_on }
-  }
+  if findings.gave_up_on is not none { return Refusal { broken, gave_up_on: findings.gave_up_on } }
 
-  is_shown = shown_installable(after, findings.installations)
-  if not at_risk.all(package => is_shown[package]) {
+  is_decided = decided(after, findings.installations, broken)
+  if not at_risk.all(package => is_decided[package]) {
     panic("the search decides each package, unless it gives up")
   }
 
-  none
+  if broken.is_empty() { none } else { Refusal { broken, gave_up_on: none } }
+}
+
+spec fn blames(broken: [Breakage], package: Size) -> Bool {
+  any breakage in broken { breakage.package == package }
 }
 
 fn breakages(known: Lessons) -> List<Breakage> {
@@ -118,20 +127,21 @@ fn breakages(known: Lessons) -> List<Breakage> {
   broken
 }
 
-// Flags the packages in those of `installations` that pass the check.
-fn shown_installable(stable: [Release], installations: [List<Size>]) -> List<Bool> {
+// Flags the packages that are broken, or are in one of `installations` that passes the check.
+fn decided(stable: [Release], installations: [List<Size>], broken: [Breakage]) -> List<Bool> {
   claim result.size == stable.size
   claim every package in 0..stable.size {
-    if result[package] { is_installable(stable, package) }
+    if result[package] { is_installable(stable, package) or blames(broken, package) }
   }
 
-  var is_shown = List.filled(stable.size, false)
+  var is_decided = List.filled(stable.size, false)
+  for breakage in broken { is_decided[breakage.package] = true }
   for chosen in installations {
     if not installs.can_install_together(stable, chosen) { continue }
-    for package in chosen { is_shown[package] = true }
+    for package in chosen { is_decided[package] = true }
   }
 
-  is_shown
+  is_decided
 }
 
 // The packages that are new or changed, or that used to depend on one that's changed. Any other can
