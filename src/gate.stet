@@ -1,10 +1,11 @@
 // Decides whether stable may change. Nothing here reads the database.
-import ./dependents { Walk, depends_on }
+import ./dependents { Walk, depends_on, leads_to }
 import ./explain { Explanation }
 import ./installs { is_installable, is_installation }
 import ./lessons { Lessons }
 import ./releases { Release }
 import ./search
+import ./simple { is_simple }
 
 spec fn has_each_name_once(releases: [Release]) -> Bool {
   every j in 0..releases.size {
@@ -95,6 +96,13 @@ pub fn refusal(before: [Release], after: [Release], budget: Int) -> Refusal? {
     }
   }
 
+  // It doesn't give up on an easy change. That's one whose packages are simple, and so are their
+  // dependents, whatever the rest of stable is like.
+  claim if budget >= simple.enough_steps(after)
+      and are_simple(before, after, changes(before, after)) {
+    result is none
+  }
+
   at_risk = packages_at_risk(before, after)
   var known = Lessons(after)
   findings = search.run(after, edit known, at_risk, budget)
@@ -109,12 +117,19 @@ pub fn refusal(before: [Release], after: [Release], budget: Int) -> Refusal? {
   if broken.is_empty() { none } else { Refusal { broken, gave_up_on: none } }
 }
 
+spec fn are_simple(before: [Release], after: [Release], changed: [Size]) -> Bool {
+  every package in 0..after.size {
+    if package >= before.size or leads_to(before, package, changed) { is_simple(after, package) }
+  }
+}
+
 spec fn blames(broken: [Breakage], package: Size) -> Bool {
   any breakage in broken { breakage.package == package }
 }
 
 fn breakages(known: Lessons) -> List<Breakage> {
   claim every breakage in result { not is_installable(known.stable, breakage.package) }
+  claim if known.learned.is_empty() { result.is_empty() }
 
   count = known.learned.count(lesson => lesson.packages.size == 1)
   var broken = List<Breakage>()
@@ -152,16 +167,11 @@ fn packages_at_risk(before: [Release], after: [Release]) -> List<Size> {
     every package in 0..after.size { result.has(package) or is_installable(after, package) }
   }
 
-  var changed = List<Size>()
-  for package, release in before {
-    if package >= after.size or after[package] != release { changed.push(package) }
+  claim every package in result {
+    package >= before.size or leads_to(before, package, changes(before, after))
   }
 
-  prove every package in 0..before.size {
-    changed.has(package) or (package < after.size and after[package] == before[package])
-  }
-
-  affected = dependents.of(before, changed)
+  affected = dependents.of(before, changes(before, after))
 
   // This is why the rest needn't be searched for.
   prove is_fenced_off(before, after, affected)
@@ -179,6 +189,21 @@ fn packages_at_risk(before: [Release], after: [Release]) -> List<Size> {
   }
 
   at_risk
+}
+
+// The packages in `before` that are replaced or removed.
+fn changes(before: [Release], after: [Release]) -> List<Size> {
+  claim every package in result { package < before.size }
+  claim every package in 0..before.size {
+    result.has(package) == (package >= after.size or after[package] != before[package])
+  }
+
+  var changed = List<Size>()
+  for package, release in before {
+    if package >= after.size or after[package] != release { changed.push(package) }
+  }
+
+  changed
 }
 
 // The packages that aren't affected are unchanged, and depend only on each other.

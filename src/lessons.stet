@@ -4,6 +4,7 @@
 import ./installs { is_installable, is_installation }
 import ./name_index { NameIndex, offers }
 import ./releases { Relation, Release }
+import ./simple { offer_count }
 
 // `requirement` is a position in the package's `requires`.
 pub data Need { package: Size, requirement: Size }
@@ -39,14 +40,30 @@ pub type Lessons {
       if offers(@stable[package], name) { @index.under(name).has(package) }
     }
   }
+  claim every name: Text { @index.under(name).size <= 2 * offer_count(@stable, name) }
 
 pub fn Lessons.new(stable: [Release]) -> Lessons {
-  claim identical(result.stable, stable)
+  claim identical(result.stable, stable) and result.learned.is_empty()
 
-  Lessons {
-    stable,
-    index: name_index.of_offers(stable, List.filled_by(stable.size, at => Size(at))),
+  everything = List.filled_by(stable.size, at => Size(at))
+  prove every name: Text {
+    everything.count(package => package < stable.size and offers(stable[package], name))
+      == offer_count(stable, name)
+  } by {
+    counts_alike(stable, everything, name, stable.size)
   }
+
+  Lessons { stable, index: name_index.of_offers(stable, everything) }
+}
+
+proof fn counts_alike(stable: [Release], everything: [Size], name: Str, count: Size) {
+  require everything.size == stable.size, count <= stable.size
+  require every at, package in everything { package == at }
+  claim everything[..count].count(
+    package => package < stable.size and offers(stable[package], name)
+  ) == stable[..count].count(release => offers(release, name))
+
+  if count > 0 { counts_alike(stable, everything, name, count - 1) }
 }
 
 pub fn Lessons.requirement(self, need: Need) -> read Relation {
@@ -61,6 +78,12 @@ pub fn Lessons.candidates(self, need: Need) -> List<Size> {
   claim every package in 0..@stable.size {
     if @stable[package].matches(@requirement(need)) { result.has(package) }
   }
+
+  claim every package in result {
+    package < @stable.size and @stable[package].matches(@requirement(need))
+  }
+
+  claim result.size <= 2 * offer_count(@stable, @requirement(need).name)
 
   requirement = @requirement(need)
   var found = @offering(requirement.name).filter(package => @stable[package].matches(requirement))

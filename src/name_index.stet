@@ -32,8 +32,19 @@ pub fn NameIndex.add_offers(edit self, release: Release, package: Size) {
     }
   }
 
+  claim every name: Text {
+    @under(name).size <= (old self).under(name).size + if offers(release, name) { 2 } else { 0 }
+  }
+
   @add(release.name, package)
   for provided in release.provides {
+    invariant every name: Text {
+      @under(name).size
+        == (old self).under(name).size
+          + (if name == release.name { 1 } else { 0 })
+          + if release.provides.has(name) and not _rest.has(name) { 1 } else { 0 }
+    }
+
     invariant every name: Text {
       every other: Size {
         @under(name).has(other)
@@ -70,8 +81,20 @@ pub fn of_offers(stable: [Release], packages: [Size]) -> NameIndex {
     }
   }
 
+  claim every name: Text {
+    result.under(name).size
+      <= 2 * packages.count(package => package < stable.size and offers(stable[package], name))
+  }
+
   var index = NameIndex()
-  for package in packages { index.add_offers(stable[package], package) }
+  for at, package in packages {
+    invariant every name: Text {
+      index.under(name).size
+        <= 2 * packages[..at].count(done => done < stable.size and offers(stable[done], name))
+    }
+
+    index.add_offers(stable[package], package)
+  }
 
   index
 }

@@ -2,11 +2,14 @@
 // turn. At a dead end it learns which of its choices can't go together, and undoes the latest of
 // those.
 //
-// Nothing here is proved. Its installations are checked by installs.stet, and it can only blame a
-// package through lessons.stet.
+// Its installations are checked by installs.stet, and it can only blame a package through
+// lessons.stet. All that's proved here is that it doesn't give up on simple packages.
+part proofs/search
+
 import ./lessons { Clash, Lessons, Need, Obstacle }
-import ./name_index { NameIndex }
+import ./name_index { NameIndex, offers }
 import ./releases { Relation, Release }
+import ./simple { is_simple, offer_count, steps_to_choose, steps_to_meet }
 
 pub data Findings {
   // Between them, these have each wanted package that isn't broken, unless the search gave up.
@@ -50,8 +53,15 @@ type Outcome = added | blocked | out_of_steps
 // Each package is added to the installation that's already there, so what many of them require is
 // worked out once. Only if that's blocked does the package get an installation of its own.
 pub fn run(stable: [Release], edit lessons: Lessons, wanted: [Size], budget: Int) -> Findings {
+  proved require identical(lessons.stable, stable) and lessons.learned.is_empty()
   claim identical(lessons.stable, old lessons.stable)
+  claim if budget >= simple.enough_steps(stable)
+      and every package in wanted { is_simple(stable, package) } {
+    result.gave_up_on is none and lessons.learned.is_empty()
+  }
 
+  spec is_easy = budget >= simple.enough_steps(stable)
+    and every package in wanted { is_simple(stable, package) }
   var search = Search {
     stable,
     places: List.filled(stable.size, none),
@@ -62,7 +72,11 @@ pub fn run(stable: [Release], edit lessons: Lessons, wanted: [Size], budget: Int
   }
 
   var findings = Findings {}, is_covered = List.filled(stable.size, false)
+  proof reserves_enough_steps(stable, search.places, stable.size)
   for package in wanted {
+    invariant if is_easy { search.is_calm(lessons) and search.spare_steps() >= 0 }
+    invariant identical(lessons.stable, stable) and findings.gave_up_on is none
+
     if is_covered[package] or search.places[package] is not none { continue }
     var outcome = search.add(edit lessons, package)
     if outcome == :blocked and search.verdicts[package] is none {
@@ -85,21 +99,46 @@ pub fn run(stable: [Release], edit lessons: Lessons, wanted: [Size], budget: Int
 // Adds a package and all that it needs. If it's blocked, the chosen packages are as they were.
 fn Search.add(edit self, edit lessons: Lessons, package: Size) -> Outcome {
   from constants
+  claim identical(lessons.stable, old lessons.stable)
+  claim if (old self).can_add(old lessons, package) and (old self).spare_steps() >= 0 {
+    result == :added and @is_calm(lessons) and @spare_steps() >= 0
+  }
 
+  spec is_easy = @can_add(lessons, package) and @spare_steps() >= 0
   if @obstacle(lessons, package) is not none { return :blocked }
   start = @chosen.size
   var cursor = Cursor { choice: start, requirement: 0 }
   @choose(package, cursor)
 
   while cursor.choice < @chosen.size {
+    invariant identical(lessons.stable, old lessons.stable)
+    invariant if is_easy { @is_calm(lessons) and @is_inside(cursor) }
+    invariant if is_easy { @spare_steps() >= @backlog_from(cursor) }
+
     if @steps_left <= 0 { return :out_of_steps }
     @steps_left -= 1
     need = Need { package: @chosen[cursor.choice].package, requirement: cursor.requirement }
+    spec earlier = self
     if need.requirement == @stable[need.package].requires.size {
+      prove if is_easy {
+        @backlog_from(cursor)
+          == 1 + @backlog_from(Cursor { choice: cursor.choice + 1, requirement: 0 })
+      } by {
+        finishing_a_choice(self, cursor)
+      }
+
       cursor = Cursor { choice: cursor.choice + 1, requirement: 0 }
     } else if @meet(edit lessons, need, cursor) {
+      prove if is_easy {
+        @spare_steps() >= @backlog_from(Cursor { ..cursor, requirement: cursor.requirement + 1 })
+      } by {
+        meeting_a_need(self, earlier, cursor, need)
+      }
+
       cursor.requirement += 1
     } else {
+      prove not is_easy
+
       // The new lesson has the package that's in need, so this never undoes an earlier `add`.
       culprit = @note_lesson(lessons, lessons.learned.size - 1)
       cursor = copy @chosen[culprit].made_at
@@ -115,6 +154,15 @@ fn Search.add(edit self, edit lessons: Lessons, package: Size) -> Outcome {
 // returns false.
 fn Search.meet(edit self, edit lessons: Lessons, need: Need, cursor: Cursor) -> Bool {
   from constants
+  claim identical(lessons.stable, old lessons.stable)
+  claim if (old self).can_meet(old lessons, need) {
+    result and @is_calm(lessons) and @has_met(old self, need)
+  }
+
+  spec is_easy = @can_meet(lessons, need)
+  prove if is_easy { @has_simple_options(need) } by {
+    simple.needs_only_simple_ones(@stable, need.package)
+  }
 
   if @chosen_match(lessons.requirement(need)) is not none { return true }
   candidates = lessons.candidates(need)
@@ -122,7 +170,11 @@ fn Search.meet(edit self, edit lessons: Lessons, need: Need, cursor: Cursor) -> 
 
   // The one that has caused least trouble is the likeliest to suit the packages still to come.
   var obstacles = Map<Size, Obstacle>()
-  for candidate in candidates.sorted_by(package => @troubles[package]) {
+  spec untried = self
+  for tries, candidate in candidates.sorted_by(package => @troubles[package]) {
+    invariant if is_easy { tries == 0 and identical(self, untried) }
+
+    prove if is_easy { @can_add(lessons, candidate) }
     obstacles[candidate] = @obstacle(lessons, candidate) else {
       @choose(candidate, cursor)
       return true
@@ -139,8 +191,21 @@ fn Search.chosen_match(self, relation: Relation) -> Size? {
 
 // Why a package that isn't chosen can't join those that are.
 fn Search.obstacle(edit self, lessons: Lessons, package: Size) -> Obstacle? {
+  claim if (old self).can_add(lessons, package) {
+    result is none
+      and identical(self, Search { ..old self, steps_left: @steps_left })
+      and @steps_left == old @steps_left - steps_to_choose(@stable[package])
+  }
+
+  spec is_easy = @can_add(lessons, package)
+  prove if is_easy { @stable[package].conflicts.is_empty() } by {
+    simple.needs_only_simple_ones(@stable, package)
+  }
+
   if @verdicts[package] is some(id) { return :lesson(id) }
   while @waiting[package].last() is some(id) {
+    invariant if is_easy { identical(self, old self) }
+
     others = lessons.learned[id].packages
     absent = others.find_where(other => other != package and @places[other] is none)
     @steps_left -= 1 + (absent else others.size)
@@ -156,7 +221,10 @@ fn Search.obstacle(edit self, lessons: Lessons, package: Size) -> Obstacle? {
   }
 
   if @objection_to(package, release.name) is some(clash) { return :clash(clash) }
+  spec charged = self
   for name in release.provides {
+    invariant if is_easy { identical(self, charged) }
+
     if @objection_to(package, name) is some(clash) { return :clash(clash) }
   }
 
@@ -165,6 +233,8 @@ fn Search.obstacle(edit self, lessons: Lessons, package: Size) -> Obstacle? {
 
 // A chosen package's conflict with one of the names that `other` offers.
 fn Search.objection_to(edit self, other: Size, name: Str) -> Clash? {
+  claim if (old @objections).is_empty() { result is none and identical(self, old self) }
+
   for objection in try @objections.get(name) {
     @steps_left -= 1
     if @stable[other].matches(@stable[objection.package].conflicts[objection.conflict]) {
@@ -193,11 +263,18 @@ fn Search.note_lesson(edit self, lessons: Lessons, id: Size) -> Size {
 }
 
 fn Search.choose(edit self, package: Size, made_at: Cursor) {
+  claim if (old self).is_choosable(package) { @has_chosen(old self, package) }
+
   @places[package] = @chosen.size
   @chosen.push(Choice { package, made_at })
   @offered.add_offers(@stable[package], package)
   for conflict, relation in @stable[package].conflicts {
     @objections.get_or_insert(relation.name, []).push(Objection { package, conflict })
+  }
+
+  prove if (old self).is_choosable(package) { @has_chosen(old self, package) } by {
+    simple.needs_only_simple_ones(@stable, package)
+    choosing_frees_steps(@stable, old @places, @places, package, @stable.size)
   }
 }
 
