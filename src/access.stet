@@ -76,12 +76,20 @@ pub fn packages_for_admin(_: Staff<Text>) -> sql.Writable<Packages, sql.Everyone
 }
 
 // A package that the caller maintains, and that can't be reassigned until the transaction ends.
-pub check OwnPackage { pub readonly id: Int, pub readonly maintainer_id: Int }
+pub check OwnPackage { pub readonly id: Int, name: Text, pub readonly maintainer_id: Int }
+
+pub spec fn OwnPackage.is_held_by(self, caller: SignedIn<Text>, name: Str) -> Bool {
+  @name == name and parsed_int(caller.id) == @maintainer_id
+}
 
 data Ownership is Row { id: Int, name: Text, maintainer_id: Int }
 
 // Fails with 404 if one of the packages doesn't exist, or 403 if it's someone else's.
 pub fn lock_own_packages(edit tx: Tx, caller: SignedIn<Text>, names: [Name]) -> List<OwnPackage> {
+  claim if succeeds {
+    result.size == names.size and every at, name in names { result[at].is_held_by(caller, name) }
+  }
+
   rows = tx.all<Ownership>("select * from {Packages.rows()} where name = any({names}) for share")
   by_name = Map.of(rows, row => (row.name, row))
   names.map(name => {
@@ -96,7 +104,7 @@ pub fn lock_own_packages(edit tx: Tx, caller: SignedIn<Text>, names: [Name]) -> 
       )
     }
 
-    OwnPackage { id: found.id, maintainer_id: found.maintainer_id }
+    OwnPackage { id: found.id, name: found.name, maintainer_id: found.maintainer_id }
   })
 }
 

@@ -5,10 +5,10 @@ import server/db { Tx }
 import server/http { SignedIn }
 import server/slots
 import server/verbs { Verbs }
-import ./access { Turn }
+import ./access { OwnPackage, Turn }
 import ./catalog { Entry }
 import ./failures
-import ./gate { Refusal }
+import ./gate { Breakage, Refusal }
 import ./history
 import ./names { Name }
 import ./releases { Release }
@@ -55,9 +55,29 @@ fn try_to_promote(
   request: http.Request,
   batch: Batch,
 ) -> history.Promotion {
-  // Stable is read only once it's locked, and changed only once the gate has allowed that.
+  // The batch and stable are read only once stable is locked.
+  claim before find_in_testing(_, _) { access.wait_for_turn returned _ }
   claim before catalog.stable_entries(_) { access.wait_for_turn returned _ }
-  claim before save(_, _, _, _) { gate.refusal returned none }
+
+  // What's saved is the caller's batch, of their own packages, and the gate has allowed just that.
+  claim before save(_, turn, packages, entering) {
+    is_batch(entering, batch)
+      and are_own(packages, caller, batch)
+      and (any access.wait_for_turn(_, _) returned given { given.number == turn.number })
+      and was_allowed(entering)
+  }
+
+  // A batch is saved once if it's reported as promoted, and not at all if it's refused.
+  claim save.calls.size <= 1
+  claim if succeeds { save returned _ }
+  claim if fails Refused(_) { save never called }
+
+  // A refusal reports what the gate said about this batch.
+  claim if fails Refused(refused) {
+    any find_in_testing(_, _) returned entering {
+      is_batch(entering, batch) and was_refused(entering, refused)
+    }
+  }
 
   packages = access.lock_own_packages(edit tx, caller, batch.versions.map(item => item.package))
 
@@ -75,17 +95,60 @@ fn try_to_promote(
   history.find(edit tx, turn.number)
 }
 
+// There's an entry for each of the batch's items, and it's in testing.
+spec fn is_batch(entries: [Entry], batch: Batch) -> Bool {
+  entries.size == batch.versions.size and every at, item in batch.versions {
+    entries[at].package == item.package
+      and entries[at].version == item.version
+      and entries[at].area == :testing
+  }
+}
+
+spec fn are_own(packages: [OwnPackage], caller: SignedIn<Text>, batch: Batch) -> Bool {
+  packages.size == batch.versions.size
+    and every at, item in batch.versions { packages[at].is_held_by(caller, item.package) }
+}
+
+spec fn was_allowed(entering: [Entry]) -> Bool {
+  any gate.refusal(before, after, budget) returned none {
+    is_question(before, after, budget, entering)
+  }
+}
+
+spec fn was_refused(entering: [Entry], refused: Refused) -> Bool {
+  any gate.refusal(before, after, budget) returned some(refusal) {
+    is_question(before, after, budget, entering) and reports(refused, refusal, after)
+  }
+}
+
+// `before` is stable as it was read, and `after` is that with the releases of `entering`.
+spec fn is_question(before: [Release], after: [Release], budget: Int, entering: [Entry]) -> Bool {
+  budget == search_budget
+    and (any catalog.stable_entries(_) returned current { were_read(before, current) })
+    and any gate.with_batch(stable, added) returned outcome {
+      identical(stable, before) and were_read(added, entering) and identical(outcome, after)
+    }
+}
+
+spec fn were_read(releases: [Release], entries: [Entry]) -> Bool {
+  any catalog.releases_of(_, asked) returned found {
+    asked == entries and identical(found, releases)
+  }
+}
+
 fn find_in_testing(edit tx: Tx, batch: Batch) -> List<Entry> {
+  claim if succeeds { is_batch(result, batch) }
+
   names = batch.versions.map(item => item.package)
   numbers = batch.versions.map(item => "{item.version}")
   rows = tx.all<Entry>("""
     select entry.* from {catalog.entries(access.versions())} entry
     join unnest({names}::text[], {numbers}::text[]) item (package, version) using (package, version)
     """)
-  found = Map.of(rows, entry => (entry.package, entry))
+  found = Map.of(rows, entry => ((entry.package, entry.version), entry))
 
   batch.versions.map(item => {
-    entry = found.get(item.package) else fail failures.about(
+    entry = found.get((item.package, item.version)) else fail failures.about(
       item.package,
       error.new(404, "that version hasn't been uploaded", code: "no_such_version"),
     )
@@ -100,7 +163,13 @@ fn find_in_testing(edit tx: Tx, batch: Batch) -> List<Entry> {
   })
 }
 
-fn save(edit tx: Tx, turn: Turn, packages: [access.OwnPackage], entering: [Entry]) {
+fn save(edit tx: Tx, turn: Turn, packages: [OwnPackage], entering: [Entry]) {
+  // The history gets just these versions, and the database then lets no others enter stable.
+  claim if succeeds { history.record returned _ }
+  claim before history.record(_, given, ids) {
+    given.number == turn.number and ids == entering.map(entry => entry.id)
+  }
+
   ids = entering.map(entry => entry.id)
   history.record(edit tx, turn, ids)
 
@@ -125,8 +194,30 @@ data Refused is Json {
   undecided: Text?,
 }
 
+// It names just the packages that the gate blamed, each with the gate's reasons.
+spec fn reports(refused: Refused, refusal: Refusal, after: [Release]) -> Bool {
+  refused.would_break.size == refusal.broken.size
+    and (every breakage in refusal.broken {
+      any broken in refused.would_break { tells_of(broken, breakage, after) }
+    })
+    and (every broken in refused.would_break {
+      any breakage in refusal.broken { tells_of(broken, breakage, after) }
+    })
+    and refused.code == (if refusal.broken.is_empty() { "undecided" } else { "would_break" })
+    and (refused.undecided is none) == (refusal.gave_up_on is none)
+}
+
+spec fn tells_of(broken: Broken, breakage: Breakage, after: [Release]) -> Bool {
+  after.get(breakage.package) is some(release)
+    and broken.package == release.name
+    and broken.version == release.version
+    and broken.why == breakage.why.reasons
+}
+
 // `entries` has a version of each package in `after`.
 fn describe(refusal: Refusal, after: [Release], entries: [Entry]) -> Refused {
+  claim reports(result, refusal, after)
+
   maintainers = Map.of(entries, entry => (Text(entry.package), entry.maintainer))
   broken = refusal.broken.map(breakage => {
     release = after[breakage.package]

@@ -34,6 +34,18 @@ data Details is Json {
 
 // Testing takes any release, whether or not it can be installed yet.
 fn upload(caller: SignedIn<Text>, edit tx: Tx, name: Name, new: Upload) -> Created<Details> {
+  // Only the package's maintainer adds to it, and what's added is what they sent.
+  claim before catalog.add(_, package, release) {
+    package.is_held_by(caller, name)
+      and release.version == new.version
+      and release.requires == new.requires
+      and release.conflicts == new.conflicts
+      and (every provided in new.provides { release.provides.has(provided) })
+      and every provided in release.provides {
+        any sent in new.provides { sent == provided }
+      }
+  }
+
   package = access.lock_own_packages(edit tx, caller, [name])[0]
   release = Release {
     name,
