@@ -11,6 +11,7 @@ import server/db { Db }
 import server/http
 import ./access { Role }
 import ./accounts
+import ./catalog
 import ./database
 import ./failures
 import ./history
@@ -18,6 +19,25 @@ import ./impact
 import ./packages
 import ./promotions
 import ./uploads
+
+// These are the only writers, so a new route can't get round what's claimed of them.
+claim never uses Db.write except [
+  accounts.add_account,
+  accounts.replace_token,
+  packages.assign,
+  catalog.add,
+  promotions.save,
+  access.wait_for_turn,
+]
+
+claim never uses catalog.add except [uploads.upload]
+claim never uses promotions.save except [promotions.try_to_promote]
+claim never uses access.versions_to_promote except [promotions.save]
+
+// The lock is taken in the transaction that reads stable and saves the batch.
+claim before promotions.save(_, _, _, _) inside db.transaction_no_retry {
+  access.wait_for_turn returned _ and catalog.stable_entries returned _
+}
 
 fn add_routes(edit router: http.Router<Text>) {
   // A repeated upload or promotion is refused, so a client may simply send one again.

@@ -36,6 +36,13 @@ data Batch is Json { versions: List<Item> }
 
 // Promotions take turns anyway, so they queue here, where they don't hold a database connection.
 fn promote(caller: SignedIn<Text>, request: http.Request, batch: Batch) -> http.Response {
+  claim before try_to_promote(_, by, _, asked) { by.id == caller.id and asked == batch }
+
+  // A batch is only reported as promoted once it's committed.
+  claim if succeeds and result.status != 409 {
+    db.transaction_no_retry returned _ and save returned _
+  }
+
   slots.run_when_free("promotions", () => 1, max_wait, () => {
     // Only this kind of transaction may call `compute`, which keeps other requests from waiting for
     // the search. Nothing in it can deadlock, so it needs no retries.
