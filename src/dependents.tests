@@ -18,17 +18,6 @@ test "it finds just what repeated passes over every pair do" {
   var rng = random.new(2)
   for _ in 0..1_000 {
     stable = model.any_repository(edit rng)
-    var expected: List<Size> = [0]
-    for _ in stable {
-      for at, candidate in stable {
-        if expected.any(
-          known => candidate.requires.any(need => model.is_match(stable[known], need))
-        ) {
-          expected.push_unique(at)
-        }
-      }
-    }
-
-    expect of(stable, [0]).found.sorted() == expected.sorted()
+    expect of(stable, [0]).found.sorted() == model.dependents(stable, 0).sorted()
   }
 }

@@ -594,8 +594,8 @@ test "over many random batches, stable changes just as the model says" {
         batch.push(release)
       }
 
-      after = stable.filter(kept => batch.all(new => new.name != kept.name)) + batch
-      broken = model.broken(after).map(at => copy after[at].name).sorted()
+      after = with_releases(stable, batch)
+      broken = broken_names(after)
       reply = promote(admin(), batch.map(release => release.label()).map(label => label[..]))
       if broken.is_empty() {
         expect reply.status() == 201
@@ -610,6 +610,97 @@ test "over many random batches, stable changes just as the model says" {
     }
 
     expect 20 < allowed < 100
+  })
+}
+
+data Attempt { by: Size, batch: List<Release> }
+
+fn with_releases(stable: [Release], batch: [Release]) -> List<Release> {
+  stable.filter(kept => batch.all(new => new.name != kept.name)) + batch
+}
+
+fn broken_names(releases: [Release]) -> List<Text> {
+  model.broken(releases).map(at => copy releases[at].name).sorted()
+}
+
+// Each item of a list of packages in a reply, as in "lib 2.0.0 of ann".
+fn listed(reply: Reply, list: Str) -> List<Text> {
+  List
+    .filled_by(reply.int_at("{list}.size"), at => {
+      (package, version) =
+        (reply.text_at("{list}.{at}.package"), reply.text_at("{list}.{at}.version"))
+      "{package} {version} of {reply.text_at("{list}.{at}.maintainer")}"
+    })
+    .sorted()
+}
+
+const people: List<Text> = ["ann", "bo", "cy"]
+
+fn labels(releases: [Release], places: [Size], owners: Map<Text, Size>) -> List<Text> {
+  places.map(at => "{releases[at].label()} of {people[owners[releases[at].name]]}").sorted()
+}
+
+test "batches that are sent at once are answered as if they had come in turn" (seed: u16) {
+  set_time_limit(2m)
+  with_server(() => {
+    clients = people.map(name => add_maintainer(name))
+    var rng = random.new(u64(seed))
+    var owners = Map<Text, Size>()
+    var stable = List<Release>()
+    var promoted = 0
+    for round in 0..6 {
+      // Some packages change hands, and each maintainer uploads a batch of some of theirs.
+      var attempts = List.filled_by(people.size, by => Attempt { by, batch: [] })
+      for package in 0..model.package_count {
+        var release = model.any_release(edit rng, package)
+        if round == 0 or rng.below(5) == 0 {
+          owners[release.name] = Size(rng.below(people.size))
+          _ = assign(admin(), release.name, people[owners[release.name]])
+        }
+
+        // The others are left out, and so is a version that was uploaded in an earlier round.
+        by = owners[release.name]
+        if round == 0 { release.requires.clear() } else if rng.below(2) == 0 { continue }
+        if upload_release(clients[by], release).status() == 201 { attempts[by].batch.push(release) }
+      }
+
+      attempts.retain(attempt => not attempt.batch.is_empty())
+      replies = tasks.map_index(attempts.size, at => {
+        items = attempts[at].batch.map(release => release.label())
+        promote(clients[attempts[at].by], items.map(item => item[..]))
+      })
+
+      // In the order of the history, each batch that went through left everything installable.
+      var states: List<List<Release>> = [stable]
+      for _ in 0..replies.count(reply => reply.status() == 201) {
+        promoted += 1
+        at = replies.find_where(reply => reply.status() == 201 and reply.int_at("id") == promoted)
+          else panic("a promotion's id was skipped")
+        expect replies[at].text_at("promoted_by") == people[attempts[at].by]
+        expect replies[at].int_at("versions.size") == attempts[at].batch.size
+        stable = with_releases(stable, attempts[at].batch)
+        expect broken_names(stable) == []
+        states.push(stable)
+      }
+
+      // Each of the others would have broken just what its refusal says, at one of those moments.
+      for at, reply in replies {
+        if reply.status() == 201 { continue }
+        expect reply.status() == 409 and reply.text_at("code") == "would_break"
+        expect states.any(state => {
+          after = with_releases(state, attempts[at].batch)
+          listed(reply, "would_break") == labels(after, model.broken(after), owners)
+        })
+      }
+
+      expect area("stable") == stable.map(release => release.label()).sorted().join(", ")
+      for start, release in stable {
+        expect listed(admin().get("/packages/{release.name}/dependents"), "dependents")
+          == labels(stable, model.dependents(stable, start)[1..], owners)
+      }
+    }
+
+    expect admin().get("/promotions").int_at("items.size") == promoted
   })
 }
 

@@ -3,11 +3,17 @@ import random
 import ./releases { Relation, Release }
 import ./versions { Range, Version }
 
-// Random versions differ only in their first number.
+// Only right for numbers below 1,000, which are all that random versions have.
+fn rank(version: Version) -> u64 {
+  version.major * 1_000_000 + version.minor * 1_000 + version.patch
+}
+
 pub fn is_match(release: Release, relation: Relation) -> Bool {
-  (number, range) = (release.version.major, relation.range)
-  is_in_range = (range.at_least is none or range.at_least?.major is some(low) and number >= low)
-    and (range.below is none or range.below?.major is some(high) and number < high)
+  (number, range) = (rank(release.version), relation.range)
+  is_in_range = (range.at_least.map(low => number >= rank(low)) else true)
+    and (range.above.map(low => number > rank(low)) else true)
+    and (range.at_most.map(high => number <= rank(high)) else true)
+    and (range.below.map(high => number < rank(high)) else true)
   relation.name == release.name and is_in_range or release.provides.keys().has(relation.name)
 }
 
@@ -33,6 +39,21 @@ pub fn broken(releases: [Release]) -> List<Size> {
   left
 }
 
+// The position of `start`, and then those of its dependents, found by repeated passes over every
+// pair.
+pub fn dependents(releases: [Release], start: Size) -> List<Size> {
+  var found: List<Size> = [start]
+  for _ in releases {
+    for at, candidate in releases {
+      if found.any(known => candidate.requires.any(need => is_match(releases[known], need))) {
+        found.push_unique(at)
+      }
+    }
+  }
+
+  found
+}
+
 pub const package_count = 8
 
 fn any_virtual_name(edit rng: random.Rng) -> Text { "virtual{rng.below(3)}" }
@@ -42,12 +63,17 @@ fn any_name(edit rng: random.Rng, percent_virtual: Int) -> Text {
   "p{rng.below(package_count)}"
 }
 
-fn any_version(edit rng: random.Rng) -> Version { Version { major: u64(1 + rng.below(3)) } }
+// There are few, so that a version is often just at a bound. As text, 10 would come before 9.
+fn any_version(edit rng: random.Rng) -> Version {
+  Version { major: u64(1 + rng.below(3)), minor: u64(9 + rng.below(2)), patch: u64(rng.below(2)) }
+}
 
 fn any_relation(edit rng: random.Rng, percent_virtual: Int) -> Relation {
   var range = Range {}
-  if rng.below(6) == 0 { range.at_least = any_version(edit rng) }
-  if rng.below(10) == 0 { range.below = any_version(edit rng) }
+  if rng.below(12) == 0 { range.at_least = any_version(edit rng) }
+  if rng.below(12) == 0 { range.above = any_version(edit rng) }
+  if rng.below(20) == 0 { range.at_most = any_version(edit rng) }
+  if rng.below(20) == 0 { range.below = any_version(edit rng) }
   Relation { name: any_name(edit rng, percent_virtual), range }
 }
 
