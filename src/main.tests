@@ -9,6 +9,7 @@ import server/access_test { Customer }
 import server/db { Schema }
 import server/scenarios { Reply, TestClient, anonymous, as_user, wait }
 import server/test_db
+import server/two_worlds
 import ./model
 import ./notation
 import ./releases { Release }
@@ -63,6 +64,37 @@ test "only an administrator replaces a token, and that ends the last one" {
     token = admin().post("/accounts/ann/token", "").text_at("token")
     expect ann.get("/packages").status() == 401
     expect with_token("ann", token).get("/packages").status() == 200
+  })
+}
+
+test "nobody else can tell anything about a token" {
+  set_time_limit(2m)
+  two_worlds.run(with_server, worlds => {
+    (ann, bo) = (maintainer_of("ann", ["lib 1", "lib 2"]), maintainer_of("bo", ["app 1"]))
+    _ = promote(ann, ["lib 1"])
+    _ = worlds.secretly(
+      owner: ann,
+      outsiders: [bo, anonymous()],
+      () => admin().post("/accounts/ann/token", ""),
+    )
+
+    // These refusals are about what's hers.
+    expect promote(bo, ["lib 2"]).status() == 403 and upload(bo, "lib 3").status() == 403
+  })
+}
+
+test "the database doesn't hold a token, and what it holds doesn't sign anyone in" {
+  with_server(() => {
+    token = add_account(admin(), "ann", "maintainer").text_at("token")
+    stored = test_db.rows("""
+      select account::text, encode(token_hash, 'escape'), encode(token_hash, 'hex'), encode(token_hash, 'base64')
+      from account where name = 'ann'
+      """)[0]
+      .filter_map(value => value)
+    expect stored.size == 4 and not stored.any(value => value.contains(token))
+    for guess in stored[2..] {
+      expect with_token("eve", guess).get("/packages").status() == 401
+    }
   })
 }
 
