@@ -88,8 +88,6 @@ pub fn of(stable: [Release], starts: [Size]) -> Walk {
   prove every start in starts { leads_in(stable, start, starts, 0) }
   while next < walk.found.size {
     invariant walk.is_in_order(stable.size) and next <= walk.found.size
-    invariant start_count <= walk.found.size
-    invariant every at in 0..start_count { starts.has(walk.found[at]) }
     invariant every start in starts { walk.found[..start_count].has(start) }
     invariant every package in walk.found[..next] { has_dependents_of(walk, stable, package) }
     invariant every at, package in walk.found {

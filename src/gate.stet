@@ -46,8 +46,6 @@ pub fn with_batch(stable: [Release], batch: [Release]) -> List<Release> {
 
   for done, release in batch {
     invariant is_index_of(places, after)
-    invariant after.size >= stable.size
-    invariant every at in 0..stable.size { after[at].name == stable[at].name }
     invariant if has_each_name_once(stable) and has_each_name_once(batch) {
       is_outcome(after, stable, batch[..done])
     }

@@ -45,25 +45,10 @@ pub type Lessons {
 pub fn Lessons.new(stable: [Release]) -> Lessons {
   claim identical(result.stable, stable) and result.learned.is_empty()
 
-  everything = List.filled_by(stable.size, at => Size(at))
-  prove every name: Text {
-    everything.count(package => package < stable.size and offers(stable[package], name))
-      == offer_count(stable, name)
-  } by {
-    counts_alike(stable, everything, name, stable.size)
+  Lessons {
+    stable,
+    index: name_index.of_offers(stable, List.filled_by(stable.size, at => Size(at))),
   }
-
-  Lessons { stable, index: name_index.of_offers(stable, everything) }
-}
-
-proof fn counts_alike(stable: [Release], everything: [Size], name: Str, count: Size) {
-  require everything.size == stable.size, count <= stable.size
-  require every at, package in everything { package == at }
-  claim everything[..count].count(
-    package => package < stable.size and offers(stable[package], name)
-  ) == stable[..count].count(release => offers(release, name))
-
-  if count > 0 { counts_alike(stable, everything, name, count - 1) }
 }
 
 pub fn Lessons.requirement(self, need: Need) -> read Relation {

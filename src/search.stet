@@ -72,10 +72,10 @@ pub fn run(stable: [Release], edit lessons: Lessons, wanted: [Size], budget: Int
   }
 
   var findings = Findings {}, is_covered = List.filled(stable.size, false)
-  proof reserves_enough_steps(stable, search.places, stable.size)
   for package in wanted {
+    // `enough_steps` covers what's set aside for every package, so there are steps to spare at
+    // first.
     invariant if is_easy { search.is_calm(lessons) and search.spare_steps() >= 0 }
-    invariant identical(lessons.stable, stable) and findings.gave_up_on is none
 
     if is_covered[package] or search.places[package] is not none { continue }
     var outcome = search.add(edit lessons, package)
@@ -111,7 +111,6 @@ fn Search.add(edit self, edit lessons: Lessons, package: Size) -> Outcome {
   @choose(package, cursor)
 
   while cursor.choice < @chosen.size {
-    invariant identical(lessons.stable, old lessons.stable)
     invariant if is_easy { @is_calm(lessons) and @is_inside(cursor) }
     invariant if is_easy { @spare_steps() >= @backlog_from(cursor) }
 
@@ -198,9 +197,6 @@ fn Search.obstacle(edit self, lessons: Lessons, package: Size) -> Obstacle? {
   }
 
   spec is_easy = @can_add(lessons, package)
-  prove if is_easy { @stable[package].conflicts.is_empty() } by {
-    simple.needs_only_simple_ones(@stable, package)
-  }
 
   if @verdicts[package] is some(id) { return :lesson(id) }
   while @waiting[package].last() is some(id) {
@@ -221,10 +217,7 @@ fn Search.obstacle(edit self, lessons: Lessons, package: Size) -> Obstacle? {
   }
 
   if @objection_to(package, release.name) is some(clash) { return :clash(clash) }
-  spec charged = self
   for name in release.provides {
-    invariant if is_easy { identical(self, charged) }
-
     if @objection_to(package, name) is some(clash) { return :clash(clash) }
   }
 

@@ -46,8 +46,6 @@ pub proof fn all_may_be_simple(stable: [Release], everything: List<Size>) {
   }
 
   claim every package in everything { is_simple(stable, package) }
-
-  prove is_simple_group(stable, everything)
 }
 
 // A budget that's enough for any number of simple packages. It allows a few steps for each package,

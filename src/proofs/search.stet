@@ -123,15 +123,6 @@ spec fn Search.backlog_from(self, cursor: Cursor) -> Int {
     + backlog(@stable, @chosen[cursor.choice + 1..])
 }
 
-proof fn reserves_enough_steps(stable: [Release], places: [Size?], count: Size) {
-  require places.size == stable.size, count <= stable.size
-  claim reserve(stable, places, count) <= stable[..count].sum(
-    release => steps_to_choose(release) + steps_to_meet(stable, release.requires)
-  )
-
-  if count > 0 { reserves_enough_steps(stable, places, count - 1) }
-}
-
 proof fn choosing_frees_steps(
   stable: [Release],
   was: [Size?],
