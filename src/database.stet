@@ -101,26 +101,46 @@ pub Migrations is db.Schema {
     db_rules.on_delete("promotion_is_never_deleted", "promotion", "false"),
     db_rules.on_delete("move_is_never_deleted", "promotion_move", "false"),
 
-    // `xmin` names the transaction that last wrote a row, and a version in testing or a promotion
-    // is only written once. A savepoint counts as another transaction, so there mustn't be one
-    // between.
-    db_rules.on_insert(
-      "relation_comes_with_its_version",
-      "relation",
-      "exists (select 1 from version where id = new.version_id and area = 'testing' and xmin = new.xmin)",
-    ),
-    db_rules.on_insert(
-      "move_comes_with_its_promotion",
-      "promotion_move",
-      "exists (select 1 from promotion where id = new.promotion_id and xmin = new.xmin)",
-    ),
-    db_rules.on_insert(
-      "move_replaces_its_own_package",
-      "promotion_move",
+    // These two check a whole insert at once, since db_rules would go row by row and double the
+    // time of a large batch. `xmin` names the transaction that last wrote a row, and a version in
+    // testing or a promotion is only written once. It mustn't be written in a savepoint, which has
+    // its own id.
+    db.step(
+      "check_new_relations",
       """
-        new.replaced_id is null or new.replaced_id <> new.version_id
-          and (select package_id from version where id = new.replaced_id)
-            = (select package_id from version where id = new.version_id)
+        create function check_new_relations() returns trigger language plpgsql as $$ begin
+          if exists (
+            select 1 from added where not coalesce(
+              (select area = 'testing' and xmin = pg_current_xact_id()::xid
+                from version where id = added.version_id), false))
+          then raise 'a relation is only added with its version' using errcode = 'RG001';
+          end if;
+          return null;
+        end $$;
+        create trigger check_new_relations after insert on relation referencing new table as added
+          for each statement execute function check_new_relations()
+        """,
+    ),
+    db.step(
+      "check_new_moves",
+      """
+        create function check_new_moves() returns trigger language plpgsql as $$ begin
+          if exists (
+            select 1 from added where not coalesce(
+              (select xmin = pg_current_xact_id()::xid from promotion where id = added.promotion_id), false))
+          then raise 'a move is only added with its promotion' using errcode = 'RG002';
+          end if;
+          if exists (
+            select 1 from added where replaced_id = version_id
+              or replaced_id is not null and not coalesce(
+                (select package_id from version where id = added.replaced_id)
+                  = (select package_id from version where id = added.version_id), false))
+          then raise 'a move only replaces another version of its package' using errcode = 'RG003';
+          end if;
+          return null;
+        end $$;
+        create trigger check_new_moves after insert on promotion_move referencing new table as added
+          for each statement execute function check_new_moves()
         """,
     ),
     db_rules.on_update(

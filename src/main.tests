@@ -437,6 +437,12 @@ fn with_history(scene: fn()) {
   })
 }
 
+// These rules' errors have a code in place of a name. db_rules adds the last to each of its tables.
+const relation_comes_with_its_version: Str = "RG001"
+const move_comes_with_its_promotion: Str = "RG002"
+const move_replaces_its_own_package: Str = "RG003"
+const is_never_truncated: Str = "55000"
+
 // Naming the rule shows that the statement didn't fail for another reason, such as a typo.
 fn expect_to_break(rule: Str, statement: Sql) {
   with db.Pool = db.new_pool(), db.Db = test_db.of_scene() {
@@ -494,15 +500,15 @@ test "nothing is deleted from the versions or the history" {
     expect_to_break(
       "move_is_never_deleted",
       """
-        with gone as (delete from promotion_move where version_id = 3 returning version_id)
-        insert into promotion_move (promotion_id, version_id) select 2, version_id from gone
+        with gone as (delete from promotion_move where version_id = 3 returning version_id),
+          made as (insert into promotion (id, promoted_by, promoted_at) values (3, 1, now()))
+        insert into promotion_move (promotion_id, version_id) select 3, version_id from gone
         """,
     )
 
-    // A table that has a rule can't be truncated. That error has a code, and doesn't name the rule.
-    expect_to_break("55000", "truncate relation")
-    expect_to_break("55000", "truncate promotion_move")
-    expect_to_break("55000", "truncate account cascade")
+    expect_to_break(is_never_truncated, "truncate relation")
+    expect_to_break(is_never_truncated, "truncate promotion_move")
+    expect_to_break(is_never_truncated, "truncate account cascade")
     expect area("stable") == "app 1.0.0, lib 2.0.0, loner 1.0.0"
   })
 }
@@ -511,24 +517,18 @@ test "nothing is added to a version once it's uploaded" {
   with_history(() => {
     // One is superseded, one is stable and one is in testing.
     for id in [1, 2, 5] {
-      expect_to_break(
-        "relation_comes_with_its_version",
-        """
-          insert into relation (version_id, kind, position, name) values ({id}, 'requires', 9, 'nothing')
-          """,
-      )
+      expect_to_break(relation_comes_with_its_version, """
+        insert into relation (version_id, kind, position, name) values ({id}, 'requires', 9, 'nothing')
+        """)
     }
 
     // Promoting a version writes its row again, which doesn't reopen it.
-    expect_to_break(
-      "relation_comes_with_its_version",
-      """
-        with made as (insert into promotion (id, promoted_by, promoted_at) values (3, 1, now())),
-          moved as (insert into promotion_move (promotion_id, version_id) values (3, 5)),
-          added as (insert into relation (version_id, kind, position, name) values (5, 'requires', 0, 'nothing'))
-        update version set area = 'stable' where id = 5
-        """,
-    )
+    expect_to_break(relation_comes_with_its_version, """
+      with made as (insert into promotion (id, promoted_by, promoted_at) values (3, 1, now())),
+        moved as (insert into promotion_move (promotion_id, version_id) values (3, 5)),
+        added as (insert into relation (version_id, kind, position, name) values (5, 'requires', 0, 'nothing'))
+      update version set area = 'stable' where id = 5
+      """)
   })
 }
 
@@ -561,21 +561,15 @@ test "a version keeps its uploader, its time and its package's name" {
 
 test "a move can't join an earlier promotion, or push another package out of stable" {
   with_history(() => {
-    expect_to_break(
-      "move_comes_with_its_promotion",
-      """
-        with moved as (insert into promotion_move (promotion_id, version_id) values (1, 5))
-        update version set area = 'stable' where id = 5
-        """,
-    )
-    expect_to_break(
-      "move_replaces_its_own_package",
-      """
-        with made as (insert into promotion (id, promoted_by, promoted_at) values (3, 1, now())),
-          moved as (insert into promotion_move (promotion_id, version_id, replaced_id) values (3, 5, 3))
-        update version set area = case id when 5 then 'stable' else 'superseded' end where id in (3, 5)
-        """,
-    )
+    expect_to_break(move_comes_with_its_promotion, """
+      with moved as (insert into promotion_move (promotion_id, version_id) values (1, 5))
+      update version set area = 'stable' where id = 5
+      """)
+    expect_to_break(move_replaces_its_own_package, """
+      with made as (insert into promotion (id, promoted_by, promoted_at) values (3, 1, now())),
+        moved as (insert into promotion_move (promotion_id, version_id, replaced_id) values (3, 5, 3))
+      update version set area = case id when 5 then 'stable' else 'superseded' end where id in (3, 5)
+      """)
   })
 }
 
