@@ -73,35 +73,65 @@ any of `at_least`, `above`, `at_most` and `below`. Stable holds one version of e
 | 409 | `not_in_testing`, with the `package`; `would_break`; or `undecided`, if the search gave up |
 | 503 | `busy`, after a minute behind other promotions |
 
-With 60,000 stable packages, a promotion or a list of dependents takes under a second on a small
-machine, and a batch of 28,000 takes about three. Promotions run one at a time.
+With 60,000 stable packages, a promotion or a list of dependents takes about a second on a small
+machine, and a batch of 28,000 takes three to five. Promotions run one at a time.
 
 ## What's proved, and what's tested
 
-src/installs.stet defines "installable". The proofs are about lists of releases in memory. They take
-as given whether one release matches a requirement or a conflict, which is only tested.
+src/installs.stet defines "installable". A proof can't see what a SQL statement does, so these start
+from the rows that were read, and stop at the values that are handed over to be saved. None rules
+out a panic, which fails the request and saves nothing. They assume Stet's own libraries' claims.
 
-**Proved**
+**Proved of the gate**
+- Versions are ordered by their numbers from the left, and a version's text reads back as itself.
+  Each bound of a range means what it says. A release matches just the names that it provides, and
+  its own name within the range.
+- Stable with a batch has the whole batch and every package that the batch doesn't replace, and
+  nothing else. This takes as given that neither has a package twice.
 - If every package was installable before a change that the gate allows, every package is installable
-  after it. The search itself isn't proved: its installations are checked on every call, by a check
-  that is.
-- A package that a refusal names really couldn't be installed, and a refusal names at least one unless
-  the search gave up. The search's reasoning is likewise checked on every call.
-- The walk that finds dependents leaves none out.
-- A promotion asks for the lock before it reads stable, and saves only after the gate has said yes.
+  after it. The search's installations are checked on every call, by a check that's proved.
+- A package that a refusal names really couldn't be installed. Unless the search gave up, a refusal
+  names at least one, and if stable was sound, it names every one. The search's reasoning, and that
+  it decided each package at risk, are checked on every call.
+- The gate doesn't refuse or give up on an easy batch. That's one where the batch, its dependents and
+  all that they could pull in declare no conflict, and have no requirement that nothing meets. The
+  budget has to be at least `enough_steps` in src/simple.stet. For 60,000 packages with ten
+  requirements each, and five providers of each name, that's about a third of the server's budget.
 
-**Checked by the database at each commit**
-- A package has at most one stable version, and a version only moves from testing to stable to
-  superseded, with a line in the history for each move. A saved requirement, conflict or line
-  of history can't be changed or deleted.
+**Proved of a request**
+- A promotion asks for the lock before it reads stable or the batch's versions. It asks the gate
+  about that stable and that batch, and records just those versions, once, if the gate said yes.
+  They're the ones that the request named, and they were in testing.
+- A promotion is only reported once it's committed. A refusal by the gate saves nothing, and has the
+  gate's packages and reasons.
+- An upload or a promotion is only saved if each package's row names the caller as its maintainer.
+- An upload's rows have just the requirements, conflicts and virtual names that were sent, and a
+  release that's put together from rows has just those in its rows.
+- A list of dependents has every stable package that depends on the one asked about, however
+  indirectly, and no other. Each has its own version and maintainer, says rightly whether it's
+  direct, and goes `through` a package that it really depends on.
+- Only the functions listed in src/main.stet write to the database, and only a promotion can reach
+  the versions in stable to change them. The compiler checks this.
+
+**Checked by the database, whoever writes to it**
+- A package has at most one stable version. A version only moves from testing to stable to
+  superseded, with a line in the history for each move, and only its own package can supersede it.
+- A version can't be deleted, and nothing else about it can change, including its package's name.
+  Its requirements, conflicts and virtual names can't be changed, deleted or added to later.
+- A promotion and its lines can't be changed, deleted or added to later.
+
+The database doesn't check installability, so a promotion that's written by hand skips the gate. And
+whoever owns the tables can turn these checks off.
 
 **Only tested**
-- That the gate is given stable and the batch as they're stored, that just that batch is saved, and
-  that the reply reports the gate's answer. Random batches go through the whole server, beside a
-  model that tries every subset.
-- That a batch moves whole under crashes and lost connections, and that racing batches can't break
-  stable, on one copy of the server or on two.
-- That the search seldom gives up, that a refusal names *every* package that would break, and the
-  wording of its reasons.
-- That a list of dependents has nothing extra, and the right maintainers.
-- Who may do what, the order of versions, and the history's contents.
+- That the SQL reads and writes the right rows, and that a reply's JSON has what was worked out.
+  Random batches go through the whole server, also from several maintainers at once, beside a model
+  that tries every subset.
+- That the lock works: a batch moves whole under crashes and lost connections, and racing batches
+  can't break stable, on one copy of the server or on two.
+- That the search seldom gives up on a batch that isn't easy, the wording of its reasons, and the
+  maintainers that a refusal names.
+- That dependents are listed once each and nearest first, and that `through` is on a shortest way.
+- Signing in, that only an administrator adds accounts and assigns packages, and that neither a reply
+  to someone else nor the database gives a token away.
+- What the history's routes show, and that each of the database's checks refuses a bad write.
