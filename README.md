@@ -80,7 +80,7 @@ machine, and a batch of 28,000 takes three to five. Promotions run one at a time
 
 src/installs.stet defines "installable". A proof can't see what a SQL statement does, so these start
 from the rows that were read, and stop at the values that are handed over to be saved. None rules
-out a panic, which fails the request and saves nothing. They assume Stet's own libraries' claims.
+out a panic, which fails the request. They assume Stet's own libraries' claims.
 
 **Proved of the gate**
 - Versions are ordered by their numbers from the left, and a version's text reads back as itself.
@@ -110,8 +110,8 @@ out a panic, which fails the request and saves nothing. They assume Stet's own l
 - A list of dependents has every stable package that depends on the one asked about, however
   indirectly, and no other. Each has its own version and maintainer, says rightly whether it's
   direct, and goes `through` a package that it really depends on.
-- Only the functions listed in src/main.stet write to the database, and only a promotion can reach
-  the versions in stable to change them. The compiler checks this.
+- Only the functions listed in src/main.stet write to the database, and only a promotion calls
+  `versions_to_promote`, which gives the right to change stable. The compiler checks this.
 
 **Checked by the database, whoever writes to it**
 - A package has at most one stable version. A version only moves from testing to stable to

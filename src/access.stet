@@ -90,6 +90,19 @@ pub fn lock_own_packages(edit tx: Tx, caller: SignedIn<Text>, names: [Name]) -> 
     result.size == names.size and every at, name in names { result[at].is_held_by(caller, name) }
   }
 
+  // That's what their rows say.
+  claim if succeeds {
+    any Tx.all<Ownership>(_, _) returned locked {
+      every package in result {
+        locked.has(Ownership {
+          id: package.id,
+          name: package.name,
+          maintainer_id: package.maintainer_id,
+        })
+      }
+    }
+  }
+
   rows = tx.all<Ownership>("select * from {Packages.rows()} where name = any({names}) for share")
   by_name = Map.of(rows, row => (row.name, row))
   names.map(name => {

@@ -31,6 +31,10 @@ data Impact is Json { dependents: List<Dependent> }
 
 // Each answer reads all of stable, so only two are worked out at once.
 fn list(_: SignedIn<Text>, name: Name) -> Impact {
+  claim if succeeds {
+    any find(_, asked) returned found { asked == name and found == result }
+  }
+
   slots.run_when_free("dependents", () => 2, 20s, () => db.snapshot(tx => find(edit tx, name)))
     else fail error.unavailable("too many of these requests are waiting", code: "busy")
 }

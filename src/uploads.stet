@@ -46,6 +46,8 @@ fn upload(caller: SignedIn<Text>, edit tx: Tx, name: Name, new: Upload) -> Creat
       }
   }
 
+  claim if succeeds { catalog.add returned true }
+
   package = access.lock_own_packages(edit tx, caller, [name])[0]
   release = Release {
     name,
