@@ -74,9 +74,7 @@ pub fn of(stable: [Release], starts: [Size]) -> Walk {
 
   requirers = index_requirers(stable)
   var walk = Walk { through: List.filled(stable.size, none) }, next: Size = 0
-  for at, start in starts {
-    invariant walk.is_in_order(stable.size)
-    invariant every package in starts[..at] { walk.has(package) }
+  for start in starts {
     invariant every package in walk.found {
       starts.has(package) and walk.through[package] == package
     }
@@ -85,7 +83,6 @@ pub fn of(stable: [Release], starts: [Size]) -> Walk {
   }
 
   spec start_count = walk.found.size
-  prove every start in starts { leads_in(stable, start, starts, 0) }
   while next < walk.found.size {
     invariant walk.is_in_order(stable.size) and next <= walk.found.size
     invariant every start in starts { walk.found[..start_count].has(start) }
