@@ -336,11 +336,16 @@ test "a batch that's sent several times at once is promoted once" {
 
 // Runs `action` while another connection is partway through a transaction that has run `statement`.
 fn while_uncommitted(statement: Sql, action: fn() -> Int) -> Int {
+  each_while_uncommitted(statement, 1, _ => action())[0]
+}
+
+// The same for several actions, which start a moment apart and don't wait for each other.
+fn each_while_uncommitted(statement: Sql, count: Size, action: fn(Int) -> Int) -> List<Int> {
   with db.Pool = db.new_pool(), db.Db = test_db.of_scene() {
-    results = tasks.map_index(2, at => {
-      if at == 1 {
-        wait(1s)
-        return action()
+    results = tasks.map_index(1 + count, at => {
+      if at > 0 {
+        wait(400ms * at)
+        return action(at - 1)
       }
 
       db.transaction_no_retry(tx => {
@@ -350,7 +355,7 @@ fn while_uncommitted(statement: Sql, action: fn() -> Int) -> Int {
       })
     })
 
-    results[1]
+    copy results[1..]
   }
 }
 
@@ -393,6 +398,63 @@ test "a batch moves whole or not at all, whatever fails" {
 
     // The lock isn't left held, so the batch can be sent again.
     expect promote(ann, ["lib 2", "app 2"]).status() == if has_moved { 409 } else { 201 }
+  })
+}
+
+// ## Losing a right partway through a request
+
+// While this is uncommitted, a promotion waits as it would for one on another copy of the server.
+const other_promotion: Sql = "update promotion_counter set latest = latest"
+
+fn replace_token(name: Str) -> Reply { admin().post("/accounts/{name}/token", "") }
+
+test "a token that's replaced while its request is arriving adds no administrator" {
+  with_server(() => {
+    thief = with_token("root", add_account(admin(), "root", "administrator").text_at("token"))
+    statuses = tasks.map_index(2, at => {
+      if at == 0 {
+        return add_account(thief.with_slow_body(2s), "eve", "administrator").status()
+      }
+
+      wait(1s)
+      replace_token("root").status()
+    })
+
+    expect statuses == [401, 201]
+    expect assign(admin(), "lib", "eve").text_at("code") == "no_such_account"
+  })
+}
+
+test "a token that's replaced while its batch is in the queue promotes nothing" {
+  with_server(() => {
+    (thief, bo) = (maintainer_of("ann", ["lib 1"]), maintainer_of("bo", ["app 1"]))
+    statuses = each_while_uncommitted(other_promotion, 3, at => match at {
+      0 => promote(bo, ["app 1"]).status()
+      1 => promote(thief, ["lib 1"]).status()
+      else => replace_token("ann").status()
+    })
+
+    expect statuses == [201, 401, 201] and area("stable") == "app 1.0.0"
+  })
+}
+
+test "a token's later requests don't get ahead of its replacement" {
+  with_server(() => {
+    thief = maintainer_of("ann", ["lib 1"])
+    _ = assign(admin(), "app", "ann")
+
+    // The promotion is under way, so the replacement is only answered once that's over.
+    statuses = each_while_uncommitted(other_promotion, 3, at => match at {
+      0 => promote(thief, ["lib 1"]).status()
+      1 => {
+        status = replace_token("ann").status()
+        expect area("stable") == "lib 1.0.0"
+        status
+      }
+      else => upload(thief, "app 1").status()
+    })
+
+    expect statuses == [201, 201, 401]
   })
 }
 
