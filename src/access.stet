@@ -20,29 +20,54 @@ pub type Role = maintainer | administrator
 pub Role is Json
 pub Role is Row
 
+// A caller's account, and the hash of the token that they sent, unless that was ADMIN_TOKEN.
+pub type Login { pub readonly account_id: Int, token_hash: [u8; 32]? }
+
 // The first migration adds this account, which is an administrator.
-const admin_id: Str = "1"
+const admin_id = 1
 
 data TokenOwner is Row { id: Int, role: Role }
 
 // The first administrator's token is a setting. Every other is stored, as its hash.
-pub fn sign_in(request: http.SignInRequest, admin_token: keys.Key) -> auth.SignIn<Text> {
+pub fn sign_in(request: http.SignInRequest, admin_token: keys.Key) -> auth.SignIn<Login> {
   proof = auth.verify_key("ADMIN_TOKEN", request.bearer(), admin_token) catch e {
     return auth.key_unavailable(e)
   }
 
   if proof is not none {
-    return auth.by_proof_lookup(proof, _ => :found(copy admin_id, Int(Role.administrator)))
+    admin = Login { account_id: admin_id, token_hash: none }
+    return auth.by_proof_lookup_with_id(proof, _ => :found(admin, Int(Role.administrator)), id_of)
   }
 
-  auth.by_hash(request.bearer(), hash => {
-    owner = Accounts.whole().find_by_token<TokenOwner>("token_hash", hash) else return :unknown
-    :found("{owner.id}", Int(owner.role))
-  })
+  auth.by_hash_with_id(request.bearer(), find_login, id_of)
 }
 
-fn account_id(caller: SignedIn<Text>) -> Int {
-  caller.id.to_int() else panic("sign_in names a caller by their account's id")
+fn find_login(take hash: [u8; 32]) -> auth.LookupResult<Login> {
+  owner = Accounts.whole().find_by_token<TokenOwner>("token_hash", hash) else return :unknown
+  :found(Login { account_id: owner.id, token_hash: hash }, Int(owner.role))
+}
+
+fn id_of(login: Login) -> Text { "{login.account_id}" }
+
+// Each account's token has an advisory lock, since those are given out in order. With a lock on its
+// row, a stream of writes that overlap would never let a replacement have its turn.
+const token_locks: Sql = "current_schema() || '.token'"
+
+// Fails with 401 if the caller's token has been replaced since they signed in. If it hasn't, it
+// can't be until the transaction ends.
+pub fn hold_token(edit tx: Tx, login: Login) {
+  hash = login.token_hash else return
+  tx.execute(
+    "select pg_advisory_xact_lock_shared(hashtextextended({token_locks}, {login.account_id}))"
+  )
+  _ = Accounts.whole().any_owner_lookup_in<TokenOwner>(edit tx, "token_hash", hash)
+    else fail error.new(401, "that token has been replaced", code: "token_replaced")
+}
+
+// Waits for the writes that hold an account's token, and keeps others waiting until the transaction
+// ends.
+pub fn take_token(edit tx: Tx, account_id: Int) {
+  tx.execute("select pg_advisory_xact_lock(hashtextextended({token_locks}, {account_id}))")
 }
 
 // ## Tables
@@ -58,7 +83,7 @@ Accounts is tables.Unowned {
 
 pub fn accounts() -> sql.Rows<Account> { Accounts.readable() }
 
-pub fn accounts_for_admin(admin: Staff<Text>) -> sql.Writable<Accounts, sql.Everyone> {
+pub fn accounts_for_admin(admin: Staff<Login>) -> sql.Writable<Accounts, sql.Everyone> {
   Accounts.whole().for_staff(admin)
 }
 
@@ -71,21 +96,21 @@ Packages is tables.Shared {
 
 pub fn packages() -> sql.Rows<Packages> { Packages.rows().read_only() }
 
-pub fn packages_for_admin(_: Staff<Text>) -> sql.Writable<Packages, sql.Everyone> {
+pub fn packages_for_admin(_: Staff<Login>) -> sql.Writable<Packages, sql.Everyone> {
   Packages.rows()
 }
 
 // A package that the caller maintains, and that can't be reassigned until the transaction ends.
 pub check OwnPackage { pub readonly id: Int, name: Text, pub readonly maintainer_id: Int }
 
-pub spec fn OwnPackage.is_held_by(self, caller: SignedIn<Text>, name: Str) -> Bool {
-  @name == name and parsed_int(caller.id) == @maintainer_id
+pub spec fn OwnPackage.is_held_by(self, caller: SignedIn<Login>, name: Str) -> Bool {
+  @name == name and caller.id.account_id == @maintainer_id
 }
 
 data Ownership is Row { id: Int, name: Text, maintainer_id: Int }
 
 // Fails with 404 if one of the packages doesn't exist, or 403 if it's someone else's.
-pub fn lock_own_packages(edit tx: Tx, caller: SignedIn<Text>, names: [Name]) -> List<OwnPackage> {
+pub fn lock_own_packages(edit tx: Tx, caller: SignedIn<Login>, names: [Name]) -> List<OwnPackage> {
   claim if succeeds {
     result.size == names.size and every at, name in names { result[at].is_held_by(caller, name) }
   }
@@ -110,7 +135,7 @@ pub fn lock_own_packages(edit tx: Tx, caller: SignedIn<Text>, names: [Name]) -> 
       name,
       error.new(404, "there's no such package", code: "no_such_package"),
     )
-    if found.maintainer_id != account_id(caller) {
+    if found.maintainer_id != caller.id.account_id {
       fail failures.about(
         name,
         error.forbidden("you don't maintain that package", code: "not_yours"),
@@ -154,9 +179,9 @@ pub check Turn { pub readonly number: Int, pub readonly account_id: Int }
 
 // Waits for any other promotion to end, on every copy of the server. Statements that come after
 // this see what that one did.
-pub fn wait_for_turn(edit tx: Tx, caller: SignedIn<Text>) -> Turn {
+pub fn wait_for_turn(edit tx: Tx, caller: SignedIn<Login>) -> Turn {
   number = tx.execute_one<Int>("update {Counter.rows()} set latest = latest + 1 returning latest")
-  Turn { number: row.required(number), account_id: account_id(caller) }
+  Turn { number: row.required(number), account_id: caller.id.account_id }
 }
 
 pub fn versions_to_promote(

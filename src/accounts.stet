@@ -5,17 +5,17 @@ import server/auth
 import server/db { Tx }
 import server/http { Staff }
 import server/verbs { Verbs }
-import ./access { Role }
+import ./access { Login, Role }
 import ./names { Name }
 
-pub fn add_routes(edit router: http.Router<Text>) {
+pub fn add_routes(edit router: http.Router<Login>) {
   router.change("POST /accounts", add_account)
   router.change("POST /accounts/:name/token", replace_token)
 }
 
 data NewAccount is Json { name: Name, role: Role }
 
-fn add_account(admin: Staff<Text>, edit tx: Tx, new: NewAccount) -> http.Response {
+fn add_account(admin: Staff<Login>, edit tx: Tx, new: NewAccount) -> http.Response {
   token = auth.new_token()
   added = tx.execute_and_count("""
     insert into {access.accounts_for_admin(admin)} (name, role, token_hash)
@@ -30,7 +30,7 @@ fn add_account(admin: Staff<Text>, edit tx: Tx, new: NewAccount) -> http.Respons
 }
 
 // The account's last token stops working.
-fn replace_token(admin: Staff<Text>, edit tx: Tx, name: Name) -> http.Response {
+fn replace_token(admin: Staff<Login>, edit tx: Tx, name: Name) -> http.Response {
   token = auth.new_token()
   tx.must_change(
     "update {access.accounts_for_admin(admin)} set token_hash = {token.hash} where name = {name}"

@@ -7,11 +7,11 @@ import server/db { Page, Tx }
 import server/http { SignedIn }
 import server/owned
 import server/verbs { Verbs }
-import ./access { Turn }
+import ./access { Login, Turn }
 import ./names { Name }
 import ./versions { Version }
 
-pub fn add_routes(edit router: http.Router<Text>) {
+pub fn add_routes(edit router: http.Router<Login>) {
   router.query("GET /promotions", list)
   router.query("GET /promotions/:id", show)
 }
@@ -59,13 +59,13 @@ pub fn find(edit tx: Tx, id: Int) -> Promotion {
   Promotion { summary: format.Flat(summary), versions }
 }
 
-fn show(_: SignedIn<Text>, edit tx: Tx, id: Int) -> Promotion { find(edit tx, id) }
+fn show(_: SignedIn<Login>, edit tx: Tx, id: Int) -> Promotion { find(edit tx, id) }
 
 data Filter is http.Query { package: Name? = none }
 
 // Oldest first. Promotions are committed in the order of their ids, so a client can follow along.
 fn list(
-  _: SignedIn<Text>,
+  _: SignedIn<Login>,
   edit tx: Tx,
   filter: Filter,
   paging: owned.Wanted<500>,

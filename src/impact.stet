@@ -5,6 +5,7 @@ import server/db
 import server/http { SignedIn }
 import server/slots
 import server/verbs { Verbs }
+import ./access { Login }
 import ./catalog { Entry }
 import ./dependents { depends_on, is_way, leads_to }
 import ./names { Name }
@@ -12,7 +13,7 @@ import ./packages
 import ./releases { Release }
 import ./versions { Version }
 
-pub fn add_routes(edit router: http.Router<Text>) {
+pub fn add_routes(edit router: http.Router<Login>) {
   router.with(http.Options { cpu: 10s, memory: 1 << 30 }, group => {
     group.read("GET /packages/:name/dependents", list)
   })
@@ -30,7 +31,7 @@ data Dependent is Json {
 data Impact is Json { dependents: List<Dependent> }
 
 // Each answer reads all of stable, so only two are worked out at once.
-fn list(_: SignedIn<Text>, name: Name) -> Impact {
+fn list(_: SignedIn<Login>, name: Name) -> Impact {
   claim if succeeds {
     any find(_, asked) returned found { asked == name and found == result }
   }

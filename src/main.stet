@@ -9,7 +9,7 @@ import system
 import server/config
 import server/db { Db }
 import server/http
-import ./access { Role }
+import ./access { Login, Role }
 import ./accounts
 import ./catalog
 import ./database
@@ -28,18 +28,33 @@ claim never uses Db.write except [
   catalog.add,
   promotions.save,
   access.wait_for_turn,
+  access.hold_token,
+  access.take_token,
 ]
 
 claim never uses catalog.add except [uploads.upload]
 claim never uses promotions.save except [promotions.try_to_promote]
 claim never uses access.versions_to_promote except [promotions.save]
 
+// Nothing is written unless that transaction has found the caller's token still good.
+claim before access.accounts_for_admin(admin) inside db.change {
+  any access.hold_token(_, login) returned _ { identical(login, admin.id) }
+}
+
+claim before access.packages_for_admin(admin) inside db.change {
+  any access.hold_token(_, login) returned _ { identical(login, admin.id) }
+}
+
+claim before access.lock_own_packages(_, caller, _) inside db.change, db.transaction_no_retry {
+  any access.hold_token(_, login) returned _ { identical(login, caller.id) }
+}
+
 // The lock is taken in the transaction that reads stable and saves the batch.
 claim before promotions.save(_, _, _, _) inside db.transaction_no_retry {
   access.wait_for_turn returned _ and catalog.stable_entries returned _
 }
 
-fn add_routes(edit router: http.Router<Text>) {
+fn add_routes(edit router: http.Router<Login>) {
   // A repeated upload or promotion is refused, so a client may simply send one again.
   router.ignore_idempotency_keys()
   accounts.add_routes(edit router)

@@ -6,10 +6,10 @@ import server/db { Page, Tx }
 import server/http { SignedIn, Staff }
 import server/owned
 import server/verbs { Verbs }
-import ./access
+import ./access { Login }
 import ./names { Name }
 
-pub fn add_routes(edit router: http.Router<Text>) {
+pub fn add_routes(edit router: http.Router<Login>) {
   router.change("PUT /packages/:name", assign)
   router.query("GET /packages/:name", show)
   router.query("GET /packages", list)
@@ -34,7 +34,7 @@ pub fn find(edit tx: Tx, name: Name) -> Package {
 data Assignment is Json { maintainer: Name }
 
 // Creates the package, or hands it to another maintainer.
-fn assign(admin: Staff<Text>, edit tx: Tx, name: Name, to: Assignment) -> Package {
+fn assign(admin: Staff<Login>, edit tx: Tx, name: Name, to: Assignment) -> Package {
   account_id = tx.one<Int>("select id from {access.accounts()} where name = {to.maintainer}")
     else fail error.new(422, "no account has that name", code: "no_such_account")
   tx.execute("""
@@ -44,8 +44,8 @@ fn assign(admin: Staff<Text>, edit tx: Tx, name: Name, to: Assignment) -> Packag
   find(edit tx, name)
 }
 
-fn show(_: SignedIn<Text>, edit tx: Tx, name: Name) -> Package { find(edit tx, name) }
+fn show(_: SignedIn<Login>, edit tx: Tx, name: Name) -> Package { find(edit tx, name) }
 
-fn list(_: SignedIn<Text>, edit tx: Tx, paging: owned.Wanted<500>) -> Page<Package> {
+fn list(_: SignedIn<Login>, edit tx: Tx, paging: owned.Wanted<500>) -> Page<Package> {
   tx.page<Package>(all(), "name", paging.page())
 }

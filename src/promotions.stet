@@ -5,7 +5,7 @@ import server/db { Tx }
 import server/http { SignedIn }
 import server/slots
 import server/verbs { Verbs }
-import ./access { OwnPackage, Turn }
+import ./access { Login, OwnPackage, Turn }
 import ./catalog { Entry }
 import ./failures
 import ./gate { Breakage, Refusal }
@@ -20,7 +20,7 @@ const search_budget = 20_000_000
 // How long a batch may wait behind others.
 const max_wait = 60s
 
-pub fn add_routes(edit router: http.Router<Text>) {
+pub fn add_routes(edit router: http.Router<Login>) {
   router.with(
     http.Options { max_body: 1 << 20, time_limit: max_wait + 60s, cpu: 20s, memory: 1 << 30 },
     group => { group.write("POST /promotions", promote) },
@@ -35,8 +35,10 @@ data Batch is Json { versions: List<Item> }
     "a batch can have only one version of each package"
 
 // Promotions take turns anyway, so they queue here, where they don't hold a database connection.
-fn promote(caller: SignedIn<Text>, request: http.Request, batch: Batch) -> http.Response {
-  claim before try_to_promote(_, by, _, asked) { by.id == caller.id and asked == batch }
+fn promote(caller: SignedIn<Login>, request: http.Request, batch: Batch) -> http.Response {
+  claim before try_to_promote(_, by, _, asked) {
+    by.id.account_id == caller.id.account_id and asked == batch
+  }
 
   // A batch is only reported as promoted once it's committed.
   claim if succeeds and result.status != 409 {
@@ -58,7 +60,7 @@ fn promote(caller: SignedIn<Text>, request: http.Request, batch: Batch) -> http.
 
 fn try_to_promote(
   edit tx: Tx,
-  caller: SignedIn<Text>,
+  caller: SignedIn<Login>,
   request: http.Request,
   batch: Batch,
 ) -> history.Promotion {
@@ -111,7 +113,7 @@ spec fn is_batch(entries: [Entry], batch: Batch) -> Bool {
   }
 }
 
-spec fn are_own(packages: [OwnPackage], caller: SignedIn<Text>, batch: Batch) -> Bool {
+spec fn are_own(packages: [OwnPackage], caller: SignedIn<Login>, batch: Batch) -> Bool {
   packages.size == batch.versions.size
     and every at, item in batch.versions { packages[at].is_held_by(caller, item.package) }
 }

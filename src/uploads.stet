@@ -6,13 +6,13 @@ import server/db { Page, Tx }
 import server/http { Created, SignedIn }
 import server/owned
 import server/verbs { Verbs }
-import ./access
+import ./access { Login }
 import ./catalog { Area, Entry }
 import ./names { Name }
 import ./releases { Relation, Release }
 import ./versions { Version }
 
-pub fn add_routes(edit router: http.Router<Text>) {
+pub fn add_routes(edit router: http.Router<Login>) {
   router.change("POST /packages/:name/versions", upload)
   router.query("GET /packages/:name/versions/:version", show)
   router.query("GET /versions", list)
@@ -33,7 +33,7 @@ data Details is Json {
 }
 
 // Testing takes any release, whether or not it can be installed yet.
-fn upload(caller: SignedIn<Text>, edit tx: Tx, name: Name, new: Upload) -> Created<Details> {
+fn upload(caller: SignedIn<Login>, edit tx: Tx, name: Name, new: Upload) -> Created<Details> {
   // Only the package's maintainer adds to it, and what's added is what they sent.
   claim before catalog.add(_, package, release) {
     package.is_held_by(caller, name)
@@ -64,7 +64,7 @@ fn upload(caller: SignedIn<Text>, edit tx: Tx, name: Name, new: Upload) -> Creat
   Created(show(caller, edit tx, name, new.version))
 }
 
-fn show(_: SignedIn<Text>, edit tx: Tx, name: Name, version: Version) -> Details {
+fn show(_: SignedIn<Login>, edit tx: Tx, name: Name, version: Version) -> Details {
   entry = error.found(tx.one<Entry>("""
     select * from {catalog.entries(access.versions())} entry
     where package = {name} and version = {version}
@@ -81,7 +81,7 @@ fn show(_: SignedIn<Text>, edit tx: Tx, name: Name, version: Version) -> Details
 data Filter is http.Query { area: Area? = none, package: Name? = none }
 
 // In the order that they were uploaded.
-fn list(_: SignedIn<Text>, edit tx: Tx, filter: Filter, paging: owned.Wanted<500>) -> Page<Entry> {
+fn list(_: SignedIn<Login>, edit tx: Tx, filter: Filter, paging: owned.Wanted<500>) -> Page<Entry> {
   var rows = catalog.entries(access.versions())
   if filter.area is some(area) { rows = rows.where("area = {area}") }
   if filter.package is some(package) { rows = rows.where("package = {package}") }
