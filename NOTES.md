@@ -21,11 +21,13 @@
 7. An uploaded version never changes and is never deleted. The history accounts for everything in
    stable, and is never rewritten.
 8. A token is shown once, to the administrator who made it, and isn't stored.
+9. Once a token's replacement has been answered, nothing that the old token sent is saved.
 
 ## Other rules
 - A package has one maintainer. An administrator uploads and promotes only packages assigned to them.
 - Everyone who is signed in can read the whole repository.
-- Replacing a token is how to revoke one. `ADMIN_TOKEN` only stops working when that setting changes.
+- Replacing a token is how to revoke one. It waits for that token's writes that are under way, and
+  the rest get 401. `ADMIN_TOKEN` only stops working when that setting changes.
 - Names are 1 to 100 of a-z, 0-9, `+`, `-`, `.`, `_` and single spaces, and start with a letter or digit.
 - Testing accepts any version, even one that can't be installed or whose range holds no version.
 - A version that's lower than the stable one may be promoted. A superseded one can't come back, so to

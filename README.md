@@ -104,6 +104,7 @@ out a panic, which fails the request. They assume Stet's own libraries' claims.
   They're the ones that the request named, and they were in testing.
 - A promotion is only reported once it's committed. A refusal by the gate saves nothing, and has the
   gate's packages and reasons.
+- Each write first asks, in its own transaction, whether the caller's token has been replaced.
 - An upload or a promotion is only saved if each package's row names the caller as its maintainer.
 - An upload's rows have just the requirements, conflicts and virtual names that were sent, and a
   release that's put together from rows has just those in its rows.
@@ -134,4 +135,6 @@ whoever owns the tables can turn these checks off.
 - That dependents are listed once each and nearest first, and that `through` is on a shortest way.
 - Signing in, that only an administrator adds accounts and assigns packages, and that neither a reply
   to someone else nor the database gives a token away.
+- That a replaced token saves nothing, even by a request that had begun, and can't put its
+  replacement off.
 - What the history's routes show, and that each of the database's checks refuses a bad write.

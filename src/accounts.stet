@@ -16,6 +16,7 @@ pub fn add_routes(edit router: http.Router<Login>) {
 data NewAccount is Json { name: Name, role: Role }
 
 fn add_account(admin: Staff<Login>, edit tx: Tx, new: NewAccount) -> http.Response {
+  access.hold_token(edit tx, admin.id)
   token = auth.new_token()
   added = tx.execute_and_count("""
     insert into {access.accounts_for_admin(admin)} (name, role, token_hash)
@@ -29,11 +30,15 @@ fn add_account(admin: Staff<Login>, edit tx: Tx, new: NewAccount) -> http.Respon
   http.json(201, json.encode(new)).with_token("token", token)
 }
 
-// The account's last token stops working.
+// The account's last token stops working. By the time that this answers, any write that it had
+// started has either been saved or never will be.
 fn replace_token(admin: Staff<Login>, edit tx: Tx, name: Name) -> http.Response {
+  access.hold_token(edit tx, admin.id)
+  id = error.found(tx.one<Int>("select id from {access.accounts()} where name = {name}"))
+  access.take_token(edit tx, id)
   token = auth.new_token()
   tx.must_change(
-    "update {access.accounts_for_admin(admin)} set token_hash = {token.hash} where name = {name}"
+    "update {access.accounts_for_admin(admin)} set token_hash = {token.hash} where id = {id}"
   )
   http.json_with_token(201, "token", token)
 }

@@ -458,6 +458,23 @@ test "a token's later requests don't get ahead of its replacement" {
   })
 }
 
+test "an administrator can replace their own token, and of two who replace each other's, one wins" {
+  with_server(() => {
+    names = ["root", "toor"]
+    var admins = names.map(name => {
+      with_token(name, add_account(admin(), name, "administrator").text_at("token"))
+    })
+
+    admins[0] = with_token("root", admins[0].post("/accounts/root/token", "").text_at("token"))
+
+    statuses = each_while_uncommitted("select from account for update", 2, at => {
+      admins[at].post("/accounts/{names[1 - at]}/token", "").status()
+    })
+
+    expect statuses.sorted() == [201, 401]
+  })
+}
+
 // ## History
 
 test "the history has each promotion that went through, and what it replaced" {

@@ -35,6 +35,7 @@ data Assignment is Json { maintainer: Name }
 
 // Creates the package, or hands it to another maintainer.
 fn assign(admin: Staff<Login>, edit tx: Tx, name: Name, to: Assignment) -> Package {
+  access.hold_token(edit tx, admin.id)
   account_id = tx.one<Int>("select id from {access.accounts()} where name = {to.maintainer}")
     else fail error.new(422, "no account has that name", code: "no_such_account")
   tx.execute("""

@@ -88,6 +88,7 @@ fn try_to_promote(
     }
   }
 
+  access.hold_token(edit tx, caller.id)
   packages = access.lock_own_packages(edit tx, caller, batch.versions.map(item => item.package))
 
   // Stable can't change between here and the commit.

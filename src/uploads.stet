@@ -48,6 +48,7 @@ fn upload(caller: SignedIn<Login>, edit tx: Tx, name: Name, new: Upload) -> Crea
 
   claim if succeeds { catalog.add returned true }
 
+  access.hold_token(edit tx, caller.id)
   package = access.lock_own_packages(edit tx, caller, [name])[0]
   release = Release {
     name,
