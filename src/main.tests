@@ -475,6 +475,19 @@ test "an administrator can replace their own token, and of two who replace each 
   })
 }
 
+test "a maintainer's later uploads don't get ahead of a handover" {
+  with_server(() => {
+    ann = maintainer_of("ann", ["lib 1"])
+    statuses = each_while_uncommitted(other_promotion, 3, at => match at {
+      0 => promote(ann, ["lib 1"]).status()
+      1 => assign(admin(), "lib", "admin").status()
+      else => upload(ann, "lib 2").status()
+    })
+
+    expect statuses == [201, 200, 403]
+  })
+}
+
 // ## History
 
 test "the history has each promotion that went through, and what it replaced" {
