@@ -25,6 +25,8 @@
 
 ## Other rules
 - A package has one maintainer. An administrator uploads and promotes only packages assigned to them.
+- A package's uploads, promotions and handovers take turns, so a handover only waits for the ones
+  that came before it.
 - Everyone who is signed in can read the whole repository.
 - Replacing a token is how to revoke one. It waits for that token's writes that are under way, and
   the rest get 401. `ADMIN_TOKEN` only stops working when that setting changes.

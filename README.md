@@ -135,6 +135,6 @@ whoever owns the tables can turn these checks off.
 - That dependents are listed once each and nearest first, and that `through` is on a shortest way.
 - Signing in, that only an administrator adds accounts and assigns packages, and that neither a reply
   to someone else nor the database gives a token away.
-- That a replaced token saves nothing, even by a request that had begun, and can't put its
-  replacement off.
+- That a replaced token saves nothing, even by a request that had begun, and that a stream of writes
+  can't put off a token's replacement or a handover.
 - What the history's routes show, and that each of the database's checks refuses a bad write.

@@ -128,7 +128,11 @@ pub fn lock_own_packages(edit tx: Tx, caller: SignedIn<Login>, names: [Name]) ->
     }
   }
 
-  rows = tx.all<Ownership>("select * from {Packages.rows()} where name = any({names}) for share")
+  // Shared locks would pass a handover that's waiting, for as long as they kept coming. These take
+  // turns with it, and the order keeps two batches from deadlocking.
+  rows = tx.all<Ownership>(
+    "select * from {Packages.rows()} where name = any({names}) order by id for no key update"
+  )
   by_name = Map.of(rows, row => (row.name, row))
   names.map(name => {
     found = by_name.get(name) else fail failures.about(
