@@ -11,11 +11,15 @@ import ./failures
 import ./gate { Breakage, Refusal }
 import ./history
 import ./names { Name }
-import ./releases { Release }
+import ./releases { Release, relation_count }
 import ./versions { Version }
 
 // The steps that the search may take for one batch, which is a second or two of work.
 const search_budget = 20_000_000
+
+// Each promotion reads all of stable, even one that would make it smaller. So if stable outgrew a
+// request's memory, it could never be changed again.
+const max_relations = 1_000_000
 
 // How long a batch may wait behind others.
 const max_wait = 60s
@@ -74,6 +78,13 @@ fn try_to_promote(
       and are_own(packages, caller, batch)
       and (any access.wait_for_turn(_, _) returned given { given.number == turn.number })
       and was_allowed(entering)
+  }
+
+  // Stable never grows past its limit.
+  claim before save(_, _, _, _) {
+    any gate.refusal(before, after, _) returned none {
+      relation_count(after) <= max(max_relations, relation_count(before))
+    }
   }
 
   // A batch is saved once if it's reported as promoted, and not at all if it's refused.

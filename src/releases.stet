@@ -31,6 +31,11 @@ pub fn Release.matches(self, relation: Relation) -> Bool {
   @provides.has(relation.name) or (@name == relation.name and relation.range.has(@version))
 }
 
+// Their requirements, conflicts and virtual names, in all.
+pub fn relation_count(releases: [Release]) -> Int {
+  releases.sum(release => release.requires.size + release.conflicts.size + release.provides.size)
+}
+
 // Such as "lib 1.4.0".
 pub fn Release.label(self) -> Text { "{@name} {@version}" }
 
