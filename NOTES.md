@@ -16,12 +16,13 @@
 3. Two batches that are each safe alone never break stable together.
 4. Only a package's maintainer uploads or promotes it, and only an administrator assigns it.
 5. A refusal names what would break and why, and never blames a package that could be installed.
-   A safe batch is only refused if the search runs out of budget.
+   A safe batch is only refused if the search runs out of budget, or stable has no room for it.
 6. The list of a package's dependents leaves none out, however indirect, and has nothing else.
 7. An uploaded version never changes and is never deleted. The history accounts for everything in
    stable, and is never rewritten.
 8. A token is shown once, to the administrator who made it, and isn't stored.
 9. Once a token's replacement has been answered, nothing that the old token sent is saved.
+10. Stable never grows too large for a promotion to read, since it could then never be made smaller.
 
 ## Other rules
 - A package has one maintainer. An administrator uploads and promotes only packages assigned to them.

@@ -70,11 +70,16 @@ any of `at_least`, `above`, `at_most` and `below`. Stable holds one version of e
 |-|-|
 | 403 | `not_yours`, with the `package` |
 | 404 | `no_such_package` or `no_such_version`, with the `package` |
-| 409 | `not_in_testing`, with the `package`; `would_break`; or `undecided`, if the search gave up |
+| 409 | `not_in_testing`, with the `package`; `would_break`; `undecided`, if the search gave up; or `stable_full` |
 | 503 | `busy`, after a minute behind other promotions |
 
 With 60,000 stable packages, a promotion or a list of dependents takes about a second on a small
 machine, and a batch of 28,000 takes three to five. Promotions run one at a time.
+
+Stable holds up to a million requirements, conflicts and virtual names in all. When it's that full, a
+promotion or a list of dependents takes a few seconds and up to 1 GiB of memory, and a batch that
+replaces everything takes up to 2 GiB. Each copy of the server runs one promotion and two such lists
+at once.
 
 ## What's proved, and what's tested
 
@@ -102,6 +107,7 @@ out a panic, which fails the request. They assume Stet's own libraries' claims.
 - A promotion asks for the lock before it reads stable or the batch's versions. It asks the gate
   about that stable and that batch, and records just those versions, once, if the gate said yes.
   They're the ones that the request named, and they were in testing.
+- No promotion grows stable past its limit. That this much fits in memory is only tested.
 - A promotion is only reported once it's committed. A refusal by the gate saves nothing, and has the
   gate's packages and reasons.
 - Each write first asks, in its own transaction, whether the caller's token has been replaced.

@@ -2,6 +2,7 @@
 import json { Json }
 import sql { Row }
 import server/db { Tx }
+import server/row as server_row
 import ./access { OwnPackage, Relations, Versions }
 import ./names { Name }
 import ./releases { Relation, Release }
@@ -112,6 +113,14 @@ fn rows_of(version_id: Int, release: Release) -> List<RelationRow> {
   }
 
   rows
+}
+
+// How many rows `releases_of` would read.
+pub fn count_relations(edit tx: Tx, entries: [Entry]) -> Int {
+  ids = entries.map(entry => entry.id)
+  server_row.required(
+    tx.one<Int>("select count(*) from {access.relations()} where version_id = any({ids})")
+  )
 }
 
 // Returns the release that each entry stands for, in the same order.

@@ -14,7 +14,7 @@ import ./releases { Release }
 import ./versions { Version }
 
 pub fn add_routes(edit router: http.Router<Login>) {
-  router.with(http.Options { cpu: 10s, memory: 1 << 30 }, group => {
+  router.with(http.Options { cpu: 10s, memory: 2 << 30 }, group => {
     group.read("GET /packages/:name/dependents", list)
   })
 }

@@ -18,7 +18,8 @@ import ./versions { Version }
 const search_budget = 20_000_000
 
 // Each promotion reads all of stable, even one that would make it smaller. So if stable outgrew a
-// request's memory, it could never be changed again.
+// request's memory, it could never be changed again. With the longest names and ranges, replacing
+// this many takes under 2 GiB.
 const max_relations = 1_000_000
 
 // How long a batch may wait behind others.
@@ -26,7 +27,7 @@ const max_wait = 60s
 
 pub fn add_routes(edit router: http.Router<Login>) {
   router.with(
-    http.Options { max_body: 1 << 20, time_limit: max_wait + 60s, cpu: 20s, memory: 1 << 30 },
+    http.Options { max_body: 1 << 20, time_limit: max_wait + 60s, cpu: 20s, memory: 3 << 30 },
     group => { group.write("POST /promotions", promote) },
   )
 }
@@ -107,13 +108,30 @@ fn try_to_promote(
   entering = find_in_testing(edit tx, batch)
   current = catalog.stable_entries(edit tx)
   before = catalog.releases_of(edit tx, current)
+
+  // The batch is counted before it's read, since it too could be larger than memory.
+  room = max(max_relations, relation_count(before))
+  check_room(catalog.count_relations(edit tx, entering), room)
   after = gate.with_batch(before, catalog.releases_of(edit tx, entering))
+  check_room(relation_count(after), room)
+
   if request.compute(() => gate.refusal(before, after, search_budget)) is some(refusal) {
     fail describe(refusal, after, current + entering)
   }
 
   save(edit tx, turn, packages, entering)
   history.find(edit tx, turn.number)
+}
+
+fn check_room(relations: Int, room: Int) {
+  claim succeeds == (relations <= room)
+
+  if relations > room {
+    fail error.conflict(
+      "stable can't hold this many requirements, conflicts and virtual names",
+      code: "stable_full",
+    )
+  }
 }
 
 // There's an entry for each of the batch's items, and it's in testing.

@@ -15,3 +15,8 @@ test "a provided name matches whatever the range is" {
 expect release("lib 1.5").label() == "lib 1.5.0"
 expect relation("lib").label() == "lib"
 expect relation("lib >=1 <2").label() == "lib >= 1.0.0 and < 2.0.0"
+
+test "each requirement, conflict and virtual name is counted" {
+  texts = ["a 1, requires b, requires b, conflicts c", "b 1", "c 1, provides d"]
+  expect relation_count(texts.map(text => notation.release(text))) == 4
+}

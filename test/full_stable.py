@@ -1,5 +1,5 @@
 #!/usr/bin/env python3
-"""One maintainer puts all that they can in stable, and the server still works for everyone."""
+"""One maintainer puts all that they can in stable, and it can still be read and changed."""
 import itertools
 import string
 import sys
@@ -12,27 +12,35 @@ from harness import running
 SHORT = (itertools.product(string.ascii_lowercase + string.digits, repeat=n) for n in (1, 2, 3))
 NAMES = ["".join(letters) for letters in itertools.chain(*SHORT)][:11_000]
 BATCH = 45
+ALLOWED, FULL = (201, None), (409, "stable_full")
 
 with running() as server, ThreadPoolExecutor(3) as pool:
     ann, eve = server.add_maintainer("ann"), server.add_maintainer("eve")
     server.assign("lone-lib", "ann")
 
-    def add(package):
+    def add(package, provides=NAMES):
         server.assign(package, "eve")
-        server.upload(eve, package, "1", provides=NAMES)
+        server.upload(eve, package, "1", provides=provides)
         return package
 
-    for round in range(10):
+    def outcome(token, batch, version):
+        status, reply = server.promote(token, batch, version)
+        return status, reply.get("code")
+
+    for round, expected in enumerate([ALLOWED, ALLOWED, FULL]):
         batch = list(pool.map(add, [f"wide-{round}-{number}" for number in range(BATCH)]))
-        status, reply = server.promote(eve, batch, "1")
-        assert status in (201, 409), (round, status, reply)
-        if status == 409:
-            break
+        assert outcome(eve, batch, "1") == expected, round
+
+    # Those came to 990,000, and it holds just a million.
+    assert outcome(eve, [add("the-last", NAMES[:10_000])], "1") == ALLOWED
+    server.upload(ann, "lone-lib", "2", conflicts=[{"name": "other"}])
+    assert outcome(ann, ["lone-lib"], "2") == FULL
 
     server.upload(ann, "lone-lib", "1")
-    assert server.promote(ann, ["lone-lib"], "1")[0] == 201
+    assert outcome(ann, ["lone-lib"], "1") == ALLOWED
     server.must(ann, "GET", "/packages/lone-lib/dependents")
 
-    # What filled it can be replaced.
+    # What filled it can be replaced, which makes room.
     server.upload(eve, "wide-0-0", "2")
-    assert server.promote(eve, ["wide-0-0"], "2")[0] == 201
+    assert outcome(eve, ["wide-0-0"], "2") == ALLOWED
+    assert outcome(ann, ["lone-lib"], "2") == ALLOWED
