@@ -21,3 +21,13 @@ test "it finds just what repeated passes over every pair do" {
     expect of(stable, [0]).found.sorted() == model.dependents(stable, 0).sorted()
   }
 }
+
+// It's as large as uploads and stable can be, and only finishes in time if that takes a few steps
+// for each requirement.
+test "a requirement that's repeated isn't compared with its repeats" {
+  var fussy = release("fussy 1")
+  fussy.requires = List.filled(1_850, notation.relation("l >5"))
+  stable = [release("l 1"), release("stand-in 1, provides l")]
+    + List.filled_by(540, at => Release { ..fussy, name: "fussy{at}" })
+  expect of(stable, [0]).found == [0] and of(stable, [1]).found.size == 541
+}
