@@ -77,3 +77,45 @@ test "when very much would break, all of it is named, with a few reasons each" {
   expect refused.broken.size == 5_000
   expect refused.broken.all(it => it.why.reasons.size == 3 and it.why.is_cut_short)
 }
+
+// Packages 1 to `name_count` require package 0. Then come `user_count` more, which share out
+// 100,000 requirements on those names, and may provide them too.
+fn tangle(name_count: Int, user_count: Int, range: Str, do_users_provide: Bool) -> List<Release> {
+  var stable =
+    [release("root 1")] + List.filled_by(name_count, at => release("n{at} 1, requires root"))
+  needs = List.filled_by(name_count, at => notation.relation("n{at} {range}"))
+  share = 100_000 / user_count
+  for user in 0..user_count {
+    var next = release("user{user} 1")
+    next.requires = List.filled_by(share, at => needs[(user * share + at) % name_count])
+    if do_users_provide {
+      next.provides = Set.of(next.requires.map(need => Text(need.name)))
+    }
+
+    stable.push(next)
+  }
+
+  stable
+}
+
+// The search has a budget, but the work around it doesn't. A run takes about a second, and would
+// pass its time limit if that work grew with the square of stable's size.
+test "however stable is tangled, the gate's work is in proportion to it" {
+  (name_count, user_count) = (each(1, 50_000), each(1, 100_000))
+  (range, do_users_provide) = each((">5", false), ("", false), ("", true))
+  stable = tangle(name_count, user_count, range, do_users_provide)
+  after = with_batch(stable, all(["root 2"]))
+  expect packages_at_risk(stable, after).size
+    == 1 + name_count + if range.is_empty() { user_count } else { 0 }
+  expect refusal(stable, after, 2_000_000) is none
+}
+
+test "very many broken packages can share a reason that involves very many others" {
+  stable = all(["x 1", "y 1", "hub 1, requires v"])
+    + List.filled_by(2_000, at => release("p{at} 1, provides v, requires y"))
+    + List.filled_by(200_000, at => release("u{at} 1, requires x, requires hub"))
+  refused = refusal(stable, with_batch(stable, all(["y 2, conflicts x"])), 20_000_000)
+    else panic("it should be refused")
+  expect refused.broken.size == 200_000
+  expect refused.broken.all(it => it.why.reasons.size == 3 and it.why.is_cut_short)
+}
