@@ -1,6 +1,5 @@
 // Finds the packages that depend on others, directly or indirectly.
-import ./name_index { NameIndex, offers }
-import ./releases { Release }
+import ./releases { Need, Release }
 
 // This holds even if something else would meet the requirement as well.
 pub fn depends_on(release: Release, other: Release) -> Bool {
@@ -72,7 +71,8 @@ pub fn of(stable: [Release], starts: [Size]) -> Walk {
     if through is some(next) { is_way(stable, starts, package, next) }
   }
 
-  requirers = index_requirers(stable)
+  index = index_needs(stable)
+  var provided = Set<Text>()
   var walk = Walk { through: List.filled(stable.size, none) }, next: Size = 0
   for start in starts {
     invariant every package in walk.found {
@@ -85,6 +85,7 @@ pub fn of(stable: [Release], starts: [Size]) -> Walk {
   spec start_count = walk.found.size
   while next < walk.found.size {
     invariant walk.is_in_order(stable.size) and next <= walk.found.size
+    invariant walk.has_all_that_need(stable, provided)
     invariant every start in starts { walk.found[..start_count].has(start) }
     invariant every package in walk.found[..next] { has_dependents_of(walk, stable, package) }
     invariant every at, package in walk.found {
@@ -97,7 +98,7 @@ pub fn of(stable: [Release], starts: [Size]) -> Walk {
 
     spec earlier = walk
     spec from = walk.found[next]
-    walk.reach_dependents(stable, requirers, walk.found[next])
+    walk.reach_dependents(stable, index, edit provided, walk.found[next])
     prove leads_to(stable, from, starts)
     prove every at in earlier.found.size..walk.found.size {
       any hops in 0..=at { leads_in(stable, walk.found[at], starts, hops) }
@@ -187,50 +188,102 @@ spec fn Walk.came_through(self, earlier: Walk, stable: [Release], package: Size)
   }
 }
 
-fn Walk.reach_dependents(edit self, stable: [Release], requirers: NameIndex, package: Size) {
+// A provided name meets every requirement on it, so only its first provider has any left to reach.
+// `provided` has the names that have had one, which keeps the walk to a few steps for each
+// relation.
+fn Walk.reach_dependents(
+  edit self,
+  stable: [Release],
+  index: NeedIndex,
+  edit provided: Set<Text>,
+  package: Size,
+) {
   proved require @is_in_order(stable.size) and package < stable.size
-  proved require lists_requirers(requirers, stable)
+  proved require index.lists_needs(stable) and @has_all_that_need(stable, provided)
   claim @continues(old self) and has_dependents_of(self, stable, package)
   claim @came_through(old self, stable, package)
+  claim @has_all_that_need(stable, provided)
 
-  others = requirers_of(requirers, stable[package])
-  for at, other in others {
+  release = stable[package]
+  @reach_by_name(stable, index, release.name, package)
+  for name in release.provides {
     invariant @continues(old self) and @came_through(old self, stable, package)
-    invariant every done in others[..at] {
-      done < stable.size and if depends_on(stable[done], stable[package]) { @has(done) }
-    }
+    invariant @has_all_that_need(stable, provided) and @has_met(stable, release.name, package)
+    invariant every done in release.provides { _rest.has(done) or provided.has(done) }
 
-    if @through[other] is none and depends_on(stable[other], stable[package]) {
-      @reach(other, package)
+    if provided.has(name) { continue }
+    @reach_by_name(stable, index, name, package)
+    provided.add(name)
+  }
+}
+
+spec fn Walk.has_all_that_need(self, stable: [Release], names: Set<Text>) -> Bool {
+  every other in 0..stable.size {
+    every need in stable[other].requires {
+      if names.has(need.name) { @has(other) }
     }
   }
 }
 
-// The packages that require one of a release's names, in any range.
-fn requirers_of(requirers: NameIndex, release: Release) -> List<Size> {
-  claim every name: Text {
-    if offers(release, name) {
-      every package in requirers.under(name) { result.has(package) }
+// It has whatever has a requirement on `name` that `package` meets.
+spec fn Walk.has_met(self, stable: [Release], name: Str, package: Size) -> Bool {
+  package < stable.size and every other in 0..stable.size {
+    every need in stable[other].requires {
+      if need.name == name and stable[package].matches(need) { @has(other) }
     }
   }
-
-  var found = copy requirers.under(release.name)
-  for name in release.provides { found.extend(requirers.under(name)) }
-  found
 }
 
-spec fn lists_requirers(index: NameIndex, stable: [Release]) -> Bool {
+fn Walk.reach_by_name(edit self, stable: [Release], index: NeedIndex, name: Str, package: Size) {
+  proved require @is_in_order(stable.size) and package < stable.size and index.lists_needs(stable)
+  claim @continues(old self) and @came_through(old self, stable, package)
+  claim @has_met(stable, name, package)
+
+  needs = index.under(name)
+  for at, need in needs {
+    invariant @continues(old self) and @came_through(old self, stable, package)
+    invariant every done in needs[..at] {
+      done.package < stable.size
+        and done.requirement < stable[done.package].requires.size
+        and if stable[package].matches(stable[done.package].requires[done.requirement]) {
+          @has(done.package)
+        }
+    }
+
+    if stable[package].matches(stable[need.package].requires[need.requirement]) {
+      @reach(need.package, package)
+    }
+  }
+}
+
+// Finds requirements by the name in them.
+type NeedIndex { lists: Map<Text, List<Need>> = Map() }
+
+fn NeedIndex.under(self, name: Str) -> [Need] { @lists.get(name) else return [] }
+
+fn NeedIndex.add(edit self, name: Str, need: Need) {
+  claim @under(name) == (old self).under(name) + [need]
+  claim every other: Text { other == name or @under(other) == (old self).under(other) }
+
+  @lists.get_or_insert(name, []).push(need)
+}
+
+spec fn NeedIndex.lists_needs(self, stable: [Release]) -> Bool {
   every package in 0..stable.size {
-    every need in stable[package].requires { index.under(need.name).has(package) }
+    every requirement, relation in stable[package].requires {
+      @under(relation.name).has(Need { package, requirement })
+    }
   }
 }
 
-fn index_requirers(stable: [Release]) -> NameIndex {
-  claim lists_requirers(result, stable)
+fn index_needs(stable: [Release]) -> NeedIndex {
+  claim result.lists_needs(stable)
 
-  var index = NameIndex()
+  var index = NeedIndex {}
   for package, release in stable {
-    for need in release.requires { index.add(need.name, package) }
+    for requirement, relation in release.requires {
+      index.add(relation.name, Need { package, requirement })
+    }
   }
 
   index

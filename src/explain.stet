@@ -8,12 +8,15 @@ pub data Explanation { reasons: List<Text>, is_cut_short: Bool }
 // explanation of its own.
 pub fn why(lessons: Lessons, id: Size, max_reasons: Int) -> Explanation {
   var reasons = Set<Text>(), queue: List<Size> = [id], seen = Set.of([id]), next = 0
+  var has_skipped = false
   while next < queue.size and reasons.size <= max_reasons {
     lesson = lessons.learned[queue[next]]
     next += 1
     reasons.add(need_in_words(lessons, lesson))
 
-    for candidate in lesson.candidates {
+    // Many packages may share this lesson, so each only looks at as much of it as it could show.
+    if lesson.candidates.size > max_reasons { has_skipped = true }
+    for candidate in lesson.candidates.first_items(max_reasons) {
       if reasons.size > max_reasons { break }
       match candidate.obstacle {
         :clash(clash) => reasons.add(clash_in_words(lessons, clash))
@@ -29,7 +32,7 @@ pub fn why(lessons: Lessons, id: Size, max_reasons: Int) -> Explanation {
 
   Explanation {
     reasons: copy reasons.keys().first_items(max_reasons),
-    is_cut_short: reasons.size > max_reasons,
+    is_cut_short: has_skipped or reasons.size > max_reasons,
   }
 }
 

@@ -3,11 +3,8 @@
 // So a bug in the search can't blame a package wrongly, and each lesson can be explained.
 import ./installs { is_installable, is_installation }
 import ./name_index { NameIndex, offers }
-import ./releases { Relation, Release }
+import ./releases { Need, Relation, Release }
 import ./simple { offer_count }
-
-// `requirement` is a position in the package's `requires`.
-pub data Need { package: Size, requirement: Size }
 
 // `conflict` is a position in the package's `conflicts`, and `other` matches that.
 pub data Clash { package: Size, conflict: Size, other: Size }

@@ -17,6 +17,9 @@ pub data Release {
   provides: Set<Text> = Set(),
 }
 
+// One requirement in a list of releases. `requirement` is a position in the package's `requires`.
+pub data Need { package: Size, requirement: Size }
+
 // Whether this release meets that requirement, or is what that conflict is with. A provided name
 // has no version, so it matches any range.
 pub fn Release.matches(self, relation: Relation) -> Bool {

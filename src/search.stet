@@ -6,9 +6,9 @@
 // lessons.stet. All that's proved here is that it doesn't give up on simple packages.
 part proofs/search
 
-import ./lessons { Clash, Lessons, Need, Obstacle }
+import ./lessons { Clash, Lessons, Obstacle }
 import ./name_index { NameIndex, offers }
-import ./releases { Relation, Release }
+import ./releases { Need, Relation, Release }
 import ./simple { is_simple, offer_count, steps_to_choose, steps_to_meet }
 
 pub data Findings {
