@@ -49,6 +49,10 @@ claim before access.lock_own_packages(_, caller, _) inside db.change, db.transac
   any access.hold_token(_, login) returned _ { identical(login, caller.id) }
 }
 
+claim before access.wait_for_turn(_, caller) inside db.transaction_no_retry {
+  any access.hold_token(_, login) returned _ { identical(login, caller.id) }
+}
+
 // The lock is taken in the transaction that reads stable and saves the batch.
 claim before promotions.save(_, _, _, _) inside db.transaction_no_retry {
   access.wait_for_turn returned _ and catalog.stable_entries returned _
