@@ -3,12 +3,23 @@
 ## Open questions
 - **Does a provided name meet a requirement that has a version range?** SPEC.md says that it
   "satisfies anything requiring that name", so it does, even if a real package has the same name.
-  That lets any maintainer's package stand in for `libssl >= 3`. Debian would say no.
+  That lets any maintainer's package stand in for `libssl >= 3`, and the gate then allows a change to
+  the real `libssl` that it would have refused. Debian would say no.
 - **How do two maintainers upgrade in lockstep?** A batch holds only its caller's packages. If
   `lib 2` and `app 2` each need the other to move, either `app` first accepts both versions of
   `lib`, or an administrator gives both packages to one maintainer for a while.
 - **What if the search can't tell?** Installability is NP-complete, so the search has a budget. A
-  batch that exhausts it is refused as undecided, though it may be safe.
+  batch that exhausts it is refused as undecided, though it may be safe. All the packages that depend
+  on a batch share that budget, so what got in a little at a time can block every upgrade of a
+  library. Seven puzzles of 58 packages do, and so do 5,000 packages that all conflict and each pull
+  in 500 others. An administrator then has to hand those packages to someone who will replace them.
+  The alternatives are a larger budget on an administrator's say, or keeping each package's last
+  installation and trying that first.
+- **Should each maintainer have a quota?** None has. One who maintains about 90 packages can use up
+  stable's million relations, and batches that add any are then refused until those packages are
+  replaced. Uploads to testing have no limit in all, and are never deleted.
+- **Should `admin` be able to have a second token?** `POST /accounts/admin/token` gives it one, which
+  doesn't end `ADMIN_TOKEN`, and still works after that setting changes. The route could refuse instead.
 
 ## What must always hold
 1. After every promotion, each stable package can be installed from stable.

@@ -73,8 +73,8 @@ any of `at_least`, `above`, `at_most` and `below`. Stable holds one version of e
 | 409 | `not_in_testing`, with the `package`; `would_break`; `undecided`, if the search gave up; or `stable_full` |
 | 503 | `busy`, after a minute behind other promotions |
 
-With 60,000 stable packages, a promotion or a list of dependents takes about a second on a small
-machine, and a batch of 28,000 takes three to five. Promotions run one at a time.
+With 60,000 stable packages, a promotion or a list of dependents takes a second or two on a small
+machine, and a batch of 28,000 takes up to ten. Promotions run one at a time.
 
 Stable holds up to a million requirements, conflicts and virtual names in all. When it's that full, a
 promotion or a list of dependents takes a few seconds and up to 1 GiB of memory, and a batch that
@@ -123,12 +123,15 @@ out a panic, which fails the request. They assume Stet's own libraries' claims.
 **Checked by the database, whoever writes to it**
 - A package has at most one stable version. A version only moves from testing to stable to
   superseded, with a line in the history for each move, and only its own package can supersede it.
+  Only the server sees to it that a version begins in testing, and has a number that can be read.
 - A version can't be deleted, and nothing else about it can change, including its package's name.
   Its requirements, conflicts and virtual names can't be changed, deleted or added to later.
 - A promotion and its lines can't be changed, deleted or added to later.
 
-The database doesn't check installability, so a promotion that's written by hand skips the gate. And
-whoever owns the tables can turn these checks off.
+The database doesn't check installability, so a promotion that's written by hand skips the gate. It
+also has to take its id from `promotion_counter`, or the server's promotions fail once they reach
+that id. Whoever owns the tables can turn these checks off. They refuse a restore of the data alone,
+so restore a whole dump into an empty database.
 
 **Only tested**
 - That the SQL reads and writes the right rows, and that a reply's JSON has what was worked out.
@@ -136,11 +139,15 @@ whoever owns the tables can turn these checks off.
   that tries every subset.
 - That the lock works: a batch moves whole under crashes and lost connections, and racing batches
   can't break stable, on one copy of the server or on two.
-- That the search seldom gives up on a batch that isn't easy, the wording of its reasons, and the
-  maintainers that a refusal names.
+- That the search decides the batches of a repository that's shaped like a distribution. It does give
+  up on some that are safe (NOTES.md).
+- That the gate's other work is in proportion to the size of stable.
+- The wording of a refusal's reasons, the maintainers that it names, and where it says that the search
+  gave up.
 - That dependents are listed once each and nearest first, and that `through` is on a shortest way.
 - Signing in, that only an administrator adds accounts and assigns packages, and that neither a reply
   to someone else nor the database gives a token away.
 - That a replaced token saves nothing, even by a request that had begun, and that a stream of writes
   can't put off a token's replacement or a handover.
-- What the history's routes show, and that each of the database's checks refuses a bad write.
+- Who the history says made a promotion, what its routes show, and that each of the database's
+  checks refuses a bad write.
