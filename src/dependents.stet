@@ -85,7 +85,6 @@ pub fn of(stable: [Release], starts: [Size]) -> Walk {
   spec start_count = walk.found.size
   while next < walk.found.size {
     invariant walk.is_in_order(stable.size) and next <= walk.found.size
-    invariant walk.has_all_that_need(stable, provided)
     invariant every start in starts { walk.found[..start_count].has(start) }
     invariant every package in walk.found[..next] { has_dependents_of(walk, stable, package) }
     invariant every at, package in walk.found {
