@@ -391,6 +391,13 @@ test "a batch moves whole or not at all, whatever fails" {
     expect promote(ann, ["lib 1", "app 1"]).status() == 201
 
     reply = simulate(() => promote(ann, ["lib 2", "app 2"]))
+
+    // A promotion runs to its end even if its client has gone, so it may not be over yet.
+    if reply.end is not :status(_) {
+      expect area("stable")[..] is "app 1.0.0, lib 1.0.0" | "app 2.0.0, lib 2.0.0"
+      wait(5s)
+    }
+
     has_moved = area("stable") == "app 2.0.0, lib 2.0.0"
     expect has_moved or area("stable") == "app 1.0.0, lib 1.0.0"
     if reply.end is :status(201) { expect has_moved }
