@@ -308,6 +308,76 @@ test "the right to promote goes with the package" {
   })
 }
 
+// ## Drop-in upgrades
+
+// Uploads these releases as that maintainer's, and promotes them in one batch.
+fn ship(client: TestClient, maintainer: Str, releases: [Text]) -> Reply {
+  for text in releases {
+    _ = assign(admin(), notation.release(text).name, maintainer)
+    expect upload(client, text).status() == 201
+  }
+
+  promote(client, releases.map(text => text[..]))
+}
+
+// Eight pigeons don't fit in seven holes, and the search tries every way before it tries the spare.
+fn puzzle(k: Int) -> List<Text> {
+  var seats = List<Text>(), spare = "spare-{k} 1", loft = "loft-{k} 1, requires lib >=1 <2"
+  for p in 1..=8 {
+    for h in 1..=7 {
+      hole = "hole-{k}-{h}"
+      seats.push("seat-{k}-{p}-{h} 1, provides pigeon-{k}-{p}, provides {hole}, conflicts {hole}")
+    }
+
+    spare += ", provides pigeon-{k}-{p}"
+    loft += ", requires pigeon-{k}-{p}"
+  }
+
+  for h in 1..=7 { spare += ", conflicts hole-{k}-{h}" }
+  seats + [spare, loft]
+}
+
+fn would_break(reply: Reply) -> List<Text> {
+  expect reply.status() == 409 and reply.text_at("code") == "would_break"
+  List.filled_by(reply.int_at("would_break.size"), at => reply.text_at("would_break.{at}.package"))
+}
+
+test "a library under hard puzzles gets its drop-in upgrades, but not one that breaks them" {
+  set_time_limit(5m)
+  with_server(() => {
+    (ann, bob) = (add_maintainer("ann"), add_maintainer("bob"))
+    expect ship(ann, "ann", ["lib 1"]).status() == 201
+    for k in 1..=7 { expect ship(bob, "bob", puzzle(k)).status() == 201 }
+
+    patch = ship(ann, "ann", ["lib 1.0.1"])
+    expect patch.status() == 201
+    expect bob.get("/promotions/{patch.int_at("id")}").json_at("versions")
+      == `[{"package":"lib","version":"1.0.1","replaced":"1.0.0"}]`
+
+    expect would_break(ship(ann, "ann", ["lib 2"])) == List.filled_by(7, at => "loft-{at + 1}")
+    expect ann.get("/versions?area=stable&package=lib").text_at("items.0.version") == "1.0.1"
+
+    expect ship(ann, "ann", ["lib-dev 1, requires lib >=1.0.1 <=1.0.1"]).status() == 201
+    expect ship(ann, "ann", ["lib 1.0.2", "lib-dev 2, requires lib >=1.0.2 <=1.0.2"]).status()
+      == 201
+
+    // A drop-in still has to be its caller's, and in testing.
+    expect upload(ann, "lib-dev 3").status() == 201
+    expect promote(bob, ["lib-dev 3"]).text_at("code") == "not_yours"
+    expect promote(ann, ["lib 1.0.1", "lib-dev 1"]).text_at("code") == "not_in_testing"
+  })
+}
+
+test "a patch release that walks into a conflict is refused" {
+  (conflict, patch) = each(("lib >=1.0.1", "lib 1.0.1"), ("tls", "lib 1.0.1, provides tls"))
+  with_server(() => {
+    (ann, bob) = (add_maintainer("ann"), add_maintainer("bob"))
+    expect ship(ann, "ann", ["lib 1"]).status() == 201
+    expect ship(bob, "bob", ["app 1, requires lib, conflicts {conflict}"]).status() == 201
+    expect would_break(ship(ann, "ann", [patch])) == ["app"]
+  })
+}
+
 // ## Races and failures
 
 test "of two batches that are only safe alone, just one gets in" {
