@@ -1,5 +1,6 @@
 // Decides whether stable may change. Nothing here reads the database.
 import ./dependents { Walk, depends_on, leads_to }
+import ./drop_in { is_drop_in }
 import ./explain { Explanation }
 import ./installs { is_installable, is_installation }
 import ./lessons { Lessons }
@@ -36,6 +37,7 @@ pub fn with_batch(stable: [Release], batch: [Release]) -> List<Release> {
   // Each package keeps its position, so the gate can tell which ones have changed.
   claim result.size >= stable.size
   claim every at in 0..stable.size { result[at].name == stable[at].name }
+  claim if every release in batch { names(stable, release) } { result.size == stable.size }
 
   var places = Map<Str, Size>(), after = copy stable
   for at, release in stable {
@@ -100,6 +102,9 @@ pub fn refusal(before: [Release], after: [Release], budget: Int) -> Refusal? {
       and are_simple(before, after, changes(before, after)) {
     result is none
   }
+
+  // A drop-in is allowed, however hard stable is to search, and whatever the budget.
+  claim if has_each_name_once(before) and is_drop_in(before, after) { result is none }
 
   at_risk = packages_at_risk(before, after)
   var known = Lessons(after)
