@@ -8,13 +8,6 @@
 - **How do two maintainers upgrade in lockstep?** A batch holds only its caller's packages. If
   `lib 2` and `app 2` each need the other to move, either `app` first accepts both versions of
   `lib`, or an administrator gives both packages to one maintainer for a while.
-- **What if the search can't tell?** Installability is NP-complete, so the search has a budget. A
-  batch that exhausts it is refused as undecided, though it may be safe. All the packages that depend
-  on a batch share that budget, so what got in a little at a time can block every upgrade of a
-  library. Seven puzzles of 58 packages do, and so do 5,000 packages that all conflict and each pull
-  in 500 others. An administrator then has to hand those packages to someone who will replace them.
-  The alternatives are a larger budget on an administrator's say, or keeping each package's last
-  installation and trying that first.
 - **Should each maintainer have a quota?** None has. One who maintains about 90 packages can use up
   stable's million relations, and batches that add any are then refused until those packages are
   replaced. Uploads to testing have no limit in all, and are never deleted.
@@ -22,12 +15,13 @@
   doesn't end `ADMIN_TOKEN`, and still works after that setting changes. The route could refuse instead.
 
 ## What must always hold
-1. After every promotion, each stable package can be installed from stable.
+1. After every promotion, drop-in or not, each stable package can be installed from stable.
 2. A batch moves whole or stays put, even if the server dies partway.
 3. Two batches that are each safe alone never break stable together.
 4. Only a package's maintainer uploads or promotes it, and only an administrator assigns it.
 5. A refusal names what would break and why, and never blames a package that could be installed.
    A safe batch is only refused if the search runs out of budget, or stable has no room for it.
+   A drop-in, as README.md defines it, is never refused as undecided.
 6. The list of a package's dependents leaves none out, however indirect, and has nothing else.
 7. An uploaded version never changes and is never deleted. The history accounts for everything in
    stable, and is never rewritten.
@@ -47,7 +41,8 @@
 - A version that's lower than the stable one may be promoted. A superseded one can't come back, so to
   roll back, upload it again under a new number.
 - Nothing is ever removed from stable, except by being replaced.
-- A package never conflicts with itself, and may meet its own requirement.
+- A package never conflicts with itself, even in deciding what's a drop-in, and may meet its own
+  requirement.
 - A conflict with a name also rules out everything that provides it, whatever the range.
 - A package counts as a dependent even if another provider could meet its requirement. A package isn't
   its own dependent, and one with no stable version has none.

@@ -81,6 +81,29 @@ promotion or a list of dependents takes a few seconds and up to 1 GiB of memory,
 replaces everything takes up to 2 GiB. Each copy of the server runs one promotion and two such lists
 at once.
 
+## Drop-ins, and batches that can't be decided
+
+A batch is a *drop-in* when each of its versions replaces a stable one and provides the same names,
+and both of these hold of every package in stable as it would be:
+- Each of its requirements is on a name that it required before, and is met by every package that
+  met that earlier requirement.
+- Each of its conflicts is with a name that it conflicted with before, and matches only packages
+  that the earlier conflict matched.
+
+Packages are compared by name. Where one had several requirements or conflicts on a name, any of them
+may be the earlier one. Order and repeats don't matter, and a version may drop requirements and
+conflicts. A drop-in can't break anything, so it needs no search, and is never `undecided`.
+
+Any other batch is searched. Installability is NP-complete, so the search has a budget of 20 million
+steps, which the batch shares with all the packages that depend on it. If that runs out before
+anything is found to break, the batch gets `undecided`, even if it's safe, and sending it again won't
+help. Dependents that got in a few at a time can use it up, such as 5,000 that all conflict and each
+pull in 500 others. There are three ways out:
+- Make the release a drop-in. A new requirement or virtual name can sometimes go in a new package.
+- Split the batch, since each part gets a budget of its own.
+- Have the hard dependents replaced with simpler versions. The refusal's `undecided` names the package
+  where the search stopped. If their maintainer won't, an administrator hands them to someone who will.
+
 ## What's proved, and what's tested
 
 src/installs.stet defines "installable". A proof can't see what a SQL statement does, so these start
@@ -94,7 +117,10 @@ out a panic, which fails the request. They assume Stet's own libraries' claims.
 - Stable with a batch has the whole batch and every package that the batch doesn't replace, and
   nothing else. This takes as given that neither has a package twice.
 - If every package was installable before a change that the gate allows, every package is installable
-  after it. The search's installations are checked on every call, by a check that's proved.
+  after it, drop-in or not. The search's installations are checked on every call, by a check that's
+  proved.
+- The gate allows every drop-in, whatever its budget. This takes as given that stable has no package
+  twice.
 - A package that a refusal names really couldn't be installed. Unless the search gave up, a refusal
   names at least one, and if stable was sound, it names every one. The search's reasoning, and that
   it decided each package at risk, are checked on every call.
@@ -140,7 +166,7 @@ so restore a whole dump into an empty database.
 - That the lock works: a batch moves whole under crashes and lost connections, and racing batches
   can't break stable, on one copy of the server or on two.
 - That the search decides the batches of a repository that's shaped like a distribution. It does give
-  up on some that are safe (NOTES.md).
+  up on some that are safe, as described above.
 - That the gate's other work is in proportion to the size of stable.
 - The wording of a refusal's reasons, the maintainers that it names, and where it says that the search
   gave up.

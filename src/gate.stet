@@ -4,15 +4,9 @@ import ./drop_in { is_drop_in }
 import ./explain { Explanation }
 import ./installs { is_installable, is_installation }
 import ./lessons { Lessons }
-import ./releases { Release }
+import ./releases { Release, has_each_name_once, is_index_of }
 import ./search
 import ./simple { is_simple }
-
-spec fn has_each_name_once(releases: [Release]) -> Bool {
-  every j in 0..releases.size {
-    every i in 0..j { releases[i].name != releases[j].name }
-  }
-}
 
 spec fn names(batch: [Release], release: Release) -> Bool {
   any other in batch { other.name == release.name }
@@ -59,11 +53,6 @@ pub fn with_batch(stable: [Release], batch: [Release]) -> List<Release> {
   after
 }
 
-spec fn is_index_of(places: Map<Str, Size>, releases: [Release]) -> Bool {
-  (every release in releases { places.has(release.name) })
-    and every name, at in places { at < releases.size and releases[at].name == name }
-}
-
 pub spec fn is_all_installable(stable: [Release]) -> Bool {
   every package in 0..stable.size { is_installable(stable, package) }
 }
@@ -77,7 +66,8 @@ const reasons_in_all = 10_000
 const min_reasons_each = 3
 
 // Returns none if stable may go from `before` to `after`. It only searches for the packages that
-// the change could affect, so one that's slow to decide doesn't hold up unrelated batches.
+// the change could affect, so one that's slow to decide doesn't hold up unrelated batches. A
+// drop-in needs no search at all.
 pub fn refusal(before: [Release], after: [Release], budget: Int) -> Refusal? {
   // A change that's allowed leaves every package installable.
   claim if result is none and is_all_installable(before) { is_all_installable(after) }
@@ -105,6 +95,8 @@ pub fn refusal(before: [Release], after: [Release], budget: Int) -> Refusal? {
 
   // A drop-in is allowed, however hard stable is to search, and whatever the budget.
   claim if has_each_name_once(before) and is_drop_in(before, after) { result is none }
+
+  if drop_in.applies(before, after) { return none }
 
   at_risk = packages_at_risk(before, after)
   var known = Lessons(after)

@@ -66,7 +66,8 @@ test "a batch that can't be decided in time is refused" {
 
 test "a package that's slow to decide doesn't hold up an unrelated batch" {
   stable = model.pigeonholes(12) + all(["way-out 1, provides pigeon0", "lib 1"])
-  expect refusal(stable, with_batch(stable, all(["lib 2"])), 100) is none
+  batch = all([each("lib 2", "lib 2, provides api")])
+  expect refusal(stable, with_batch(stable, batch), 100) is none
 }
 
 test "when very much would break, all of it is named, with a few reasons each" {
@@ -104,7 +105,10 @@ test "however stable is tangled, the gate's work is in proportion to it" {
   (name_count, user_count) = (each(1, 50_000), each(1, 100_000))
   (range, do_users_provide) = each((">5", false), ("", false), ("", true))
   stable = tangle(name_count, user_count, range, do_users_provide)
-  after = with_batch(stable, all(["root 2"]))
+  expect refusal(stable, with_batch(stable, all(["root 2"])), 0) is none
+
+  // This isn't a drop-in, so it's searched.
+  after = with_batch(stable, all(["root 2, provides api"]))
   expect packages_at_risk(stable, after).size
     == 1 + name_count + if range.is_empty() { user_count } else { 0 }
   expect refusal(stable, after, 2_000_000) is none

@@ -1,4 +1,4 @@
-// A slow version of the rules, written from SPEC.md alone, and random repositories to try it on.
+// A slow version of the rules, written from their words, and random repositories to try it on.
 import random
 import ./releases { Relation, Release }
 import ./versions { Range, Version }
@@ -54,6 +54,27 @@ pub fn dependents(releases: [Release], start: Size) -> List<Size> {
   found
 }
 
+// The names of the packages that match a relation.
+fn matching(releases: [Release], relation: Relation) -> Set<Text> {
+  Set.of(releases.filter(release => is_match(release, relation)).map(release => copy release.name))
+}
+
+// Compares packages by name, and tries every pair of relations.
+pub fn is_drop_in(before: [Release], after: [Release]) -> Bool {
+  after.all(now => {
+    was = before.first_where(release => release.name == now.name) else return false
+    was.provides == now.provides
+      and now.requires.all(need => was.requires.any(earlier => {
+        earlier.name == need.name and matching(after, need).has_all(matching(before, earlier))
+      }))
+      and now.conflicts.all(conflict => was.conflicts.any(earlier => {
+        earlier.name == conflict.name
+          and matching(after, conflict)
+            .all(name => name == now.name or matching(before, earlier).has(name))
+      }))
+  })
+}
+
 pub const package_count = 8
 
 fn any_virtual_name(edit rng: random.Rng) -> Text { "virtual{rng.below(3)}" }
@@ -83,6 +104,35 @@ pub fn any_release(edit rng: random.Rng, package: Int) -> Release {
   for _ in 0..rng.below(3) { release.conflicts.push(any_relation(edit rng, 20)) }
   for _ in 0..rng.below(3) { release.provides.add(any_name(edit rng, 90)) }
   release
+}
+
+// Each relation is left out, kept or repeated, in any order, and some get another range.
+fn any_revision(edit rng: random.Rng, relations: [Relation]) -> List<Relation> {
+  var revised = List<Relation>()
+  for relation in relations {
+    for _ in 0..rng.below(4) {
+      range = if rng.below(2) == 0 { any_relation(edit rng, 0).range } else { relation.range }
+      revised.push(Relation { name: relation.name, range })
+    }
+  }
+
+  if rng.below(8) == 0 { revised.push(any_relation(edit rng, 20)) }
+  rng.shuffle(edit revised)
+  revised
+}
+
+// Another version of a release, which is often a drop-in or nearly one.
+pub fn any_successor(edit rng: random.Rng, release: Release) -> Release {
+  var next = Release {
+    ..release,
+    version: any_version(edit rng),
+    requires: any_revision(edit rng, release.requires),
+    conflicts: any_revision(edit rng, release.conflicts),
+  }
+
+  if rng.below(20) == 0 { next.provides.clear() }
+  if rng.below(20) == 0 { next.provides.add(any_name(edit rng, 50)) }
+  next
 }
 
 pub fn any_repository(edit rng: random.Rng) -> List<Release> {

@@ -34,6 +34,17 @@ pub fn Release.matches(self, relation: Relation) -> Bool {
   @provides.has(relation.name) or (@name == relation.name and relation.range.has(@version))
 }
 
+pub spec fn has_each_name_once(releases: [Release]) -> Bool {
+  every j in 0..releases.size {
+    every i in 0..j { releases[i].name != releases[j].name }
+  }
+}
+
+pub spec fn is_index_of(places: Map<Str, Size>, releases: [Release]) -> Bool {
+  (every release in releases { places.has(release.name) })
+    and every name, at in places { at < releases.size and releases[at].name == name }
+}
+
 // Their requirements, conflicts and virtual names, in all.
 pub fn relation_count(releases: [Release]) -> Int {
   releases.sum(release => release.requires.size + release.conflicts.size + release.provides.size)

@@ -18,9 +18,9 @@ with running() as server, ThreadPoolExecutor(3) as pool:
     ann, eve = server.add_maintainer("ann"), server.add_maintainer("eve")
     server.assign("lone-lib", "ann")
 
-    def add(package, provides=NAMES):
+    def add(package, provides=NAMES, **relations):
         server.assign(package, "eve")
-        server.upload(eve, package, "1", provides=provides)
+        server.upload(eve, package, "1", provides=provides, **relations)
         return package
 
     def outcome(token, batch, version):
@@ -32,9 +32,14 @@ with running() as server, ThreadPoolExecutor(3) as pool:
         assert outcome(eve, batch, "1") == expected, round
 
     # Those came to 990,000, and it holds just a million.
-    assert outcome(eve, [add("the-last", NAMES[:10_000])], "1") == ALLOWED
-    server.upload(ann, "lone-lib", "2", conflicts=[{"name": "other"}])
+    other = {"name": "other"}
+    assert outcome(eve, [add("the-last", NAMES[:9_999], conflicts=[other])], "1") == ALLOWED
+    server.upload(ann, "lone-lib", "2", conflicts=[other])
     assert outcome(ann, ["lone-lib"], "2") == FULL
+
+    # A drop-in needs room too, if it repeats a conflict.
+    server.upload(eve, "the-last", "2", provides=NAMES[:9_999], conflicts=[other, other])
+    assert outcome(eve, ["the-last"], "2") == FULL
 
     server.upload(ann, "lone-lib", "1")
     assert outcome(ann, ["lone-lib"], "1") == ALLOWED

@@ -69,8 +69,10 @@ with running() as server, ThreadPoolExecutor(24) as pool:
     reply = timed("dependents of all", lambda: server.must(ann, "GET", "/packages/p0/dependents"))
     assert len(reply["dependents"]) == COUNT - 1
 
-    server.upload(ann, "p0", "1.1")
+    server.upload(ann, "p0", "1.0.1")
+    server.upload(ann, "p0", "1.1", provides=["libc"])  # This isn't a drop-in, so it's searched.
     server.upload(ann, "p0", "2")
+    assert timed("a drop-in under all", lambda: server.promote(ann, ["p0"], "1.0.1"))[0] == 201
     assert timed("upgrading under all", lambda: server.promote(ann, ["p0"], "1.1"))[0] == 201
     status, reply = timed("breaking all", lambda: server.promote(ann, ["p0"], "2"))
     assert status == 409 and len(reply["would_break"]) == COUNT - 1, str(reply)[:500]
