@@ -67,6 +67,62 @@ test "only an administrator replaces a token, and that ends the last one" {
   })
 }
 
+test "no administrator can replace admin's token, since it's a setting" {
+  with_server(() => {
+    eve = with_token("eve", add_account(admin(), "eve", "administrator").text_at("token"))
+    accounts = test_db.rows("select account::text from account order by id")
+    for client in [admin(), eve] {
+      refusal = client.post("/accounts/admin/token", "")
+      expect refusal.status() == 409 and refusal.text_at("code") == "token_is_a_setting"
+      expect refusal.text_at("error").contains("change ADMIN_TOKEN")
+      expect not refusal.body.contains(`"token"`)
+    }
+
+    expect test_db.rows("select account::text from account order by id") == accounts
+    expect add_maintainer("ann").post("/accounts/admin/token", "").status() == 403
+    expect admin().post("/accounts/eve/token", "").status() == 201
+    expect eve.get("/packages").status() == 401
+  })
+}
+
+// Saves a token as the server does. An older build did this for admin too.
+fn storing_token(name: Str, token: Str) -> Sql {
+  "update account set token_hash = sha256(convert_to({token}, 'utf8')) where name = {name}"
+}
+
+test "a second token that an older build gave admin stops working" {
+  (second, anns) = ("a".repeat(43), "b".repeat(43))
+  inserts: List<Sql> = [
+    "insert into account (name, role) values ('ann', 'maintainer')",
+    storing_token("ann", anns),
+    storing_token("admin", second),
+  ]
+
+  test_db.run(main, database.Migrations.steps[..20], inserts: inserts, () => {
+    expect with_token("ann", anns).get("/packages").status() == 200
+    expect admin().get("/packages").status() == 200
+    expect with_token("thief", second).get("/packages").status() == 401
+
+    // An older copy that shares the database won't find it either. It could still save another.
+    expect test_db.rows("select token_hash::text from account where name = 'admin'") == [[none]]
+    with db.Pool = db.new_pool(), db.Db = test_db.of_scene() {
+      expect db.execute(db.unchecked(storing_token("admin", second))) == 1
+    }
+
+    expect with_token("thief", second).get("/packages").status() == 401
+  })
+}
+
+test "changing ADMIN_TOKEN ends the last one" {
+  with_server(() => {
+    next = "another token for the admin"
+    Keys.put("ADMIN_TOKEN", next.bytes)
+    scenarios.start([])
+    expect admin().get("/packages").status() == 401
+    expect add_account(with_token("admin", next), "ann", "maintainer").status() == 201
+  })
+}
+
 test "nobody else can tell anything about a token" {
   set_time_limit(2m)
   two_worlds.run(with_server, worlds => {
