@@ -22,6 +22,8 @@ pub Role is Row
 
 // A caller's account, and the hash of the token that they sent, unless that was ADMIN_TOKEN.
 pub type Login { pub readonly account_id: Int, token_hash: [u8; 32]? }
+  // No stored token signs in as admin, whatever the database holds, and ADMIN_TOKEN as nobody else.
+  claim (@account_id == admin_id) == (@token_hash is none)
 
 // The first migration adds this account, which is an administrator.
 const admin_id = 1
