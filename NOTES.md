@@ -11,8 +11,6 @@
 - **Should each maintainer have a quota?** None has. One who maintains about 90 packages can use up
   stable's million relations, and batches that add any are then refused until those packages are
   replaced. Uploads to testing have no limit in all, and are never deleted.
-- **Should `admin` be able to have a second token?** `POST /accounts/admin/token` gives it one, which
-  doesn't end `ADMIN_TOKEN`, and still works after that setting changes. The route could refuse instead.
 
 ## What must always hold
 1. After every promotion, drop-in or not, each stable package can be installed from stable.
@@ -28,6 +26,7 @@
 8. A token is shown once, to the administrator who made it, and isn't stored.
 9. Once a token's replacement has been answered, nothing that the old token sent is saved.
 10. Stable never grows too large for a promotion to read, since it could then never be made smaller.
+11. Only the current `ADMIN_TOKEN` signs in as `admin`.
 
 ## Other rules
 - A package has one maintainer. An administrator uploads and promotes only packages assigned to them.
@@ -35,7 +34,7 @@
   that came before it.
 - Everyone who is signed in can read the whole repository.
 - Replacing a token is how to revoke one. It waits for that token's writes that are under way, and
-  the rest get 401. `ADMIN_TOKEN` only stops working when that setting changes.
+  the rest get 401.
 - Names are 1 to 100 of a-z, 0-9, `+`, `-`, `.`, `_` and single spaces, and start with a letter or digit.
 - Testing accepts any version, even one that can't be installed or whose range holds no version.
 - A version that's lower than the stable one may be promoted. A superseded one can't come back, so to

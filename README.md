@@ -12,7 +12,7 @@ creates its own tables. Any number of copies can share one database.
 | Setting | |
 |-|-|
 | `DATABASE_URL` | The Postgres database |
-| `ADMIN_TOKEN` | The token of the first administrator, `admin`. At least 16 bytes |
+| `ADMIN_TOKEN` | The only token of the first administrator, `admin`. At least 16 bytes. To replace it, change this and restart every copy |
 | `HOST`, `PORT` | Where to listen. The default is 127.0.0.1:8080 |
 | `HOSTS` | The domain names that it answers to, if any |
 
@@ -50,7 +50,7 @@ The last call gets 409:
 | Route | Who | |
 |-|-|-|
 | `POST /accounts` | Administrator | Adds a `maintainer` or an `administrator`, and shows their token once |
-| `POST /accounts/:name/token` | Administrator | Replaces a token |
+| `POST /accounts/:name/token` | Administrator | Replaces a token. For `admin`, it gets 409 `token_is_a_setting` |
 | `PUT /packages/:name` | Administrator | Creates a package, or hands it to another maintainer |
 | `POST /packages/:name/versions` | Its maintainer | Uploads a version to testing |
 | `POST /promotions` | Their maintainer | Promotes a batch |
@@ -136,6 +136,7 @@ out a panic, which fails the request. They assume Stet's own libraries' claims.
 - No promotion grows stable past its limit. That this much fits in memory is only tested.
 - A promotion is only reported once it's committed. A refusal by the gate saves nothing, and has the
   gate's packages and reasons.
+- No token that's stored in the database signs in as `admin`, taken to be the account whose id is 1.
 - Each write first asks, in its own transaction, whether the caller's token has been replaced.
 - An upload or a promotion is only saved if each package's row names the caller as its maintainer.
 - An upload's rows have just the requirements, conflicts and virtual names that were sent, and a
@@ -173,6 +174,8 @@ so restore a whole dump into an empty database.
 - That dependents are listed once each and nearest first, and that `through` is on a shortest way.
 - Signing in, that only an administrator adds accounts and assigns packages, and that neither a reply
   to someone else nor the database gives a token away.
+- That changing `ADMIN_TOKEN` ends the last one, and that a request to replace it is refused and saves
+  nothing.
 - That a replaced token saves nothing, even by a request that had begun, and that a stream of writes
   can't put off a token's replacement or a handover.
 - Who the history says made a promotion, what its routes show, and that each of the database's

@@ -26,7 +26,7 @@ pub type Login { pub readonly account_id: Int, token_hash: [u8; 32]? }
   claim (@account_id == admin_id) == (@token_hash is none)
 
 // The first migration adds this account, which is an administrator.
-const admin_id = 1
+pub const admin_id = 1
 
 data TokenOwner is Row { id: Int, role: Role }
 
@@ -46,6 +46,9 @@ pub fn sign_in(request: http.SignInRequest, admin_token: keys.Key) -> auth.SignI
 
 fn find_login(take hash: [u8; 32]) -> auth.LookupResult<Login> {
   owner = Accounts.whole().find_by_token<TokenOwner>("token_hash", hash) else return :unknown
+
+  // An older build that shares the database can still store a token for admin.
+  if owner.id == admin_id { return :unknown }
   :found(Login { account_id: owner.id, token_hash: hash }, Int(owner.role))
 }
 

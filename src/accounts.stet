@@ -35,6 +35,13 @@ fn add_account(admin: Staff<Login>, edit tx: Tx, new: NewAccount) -> http.Respon
 fn replace_token(admin: Staff<Login>, edit tx: Tx, name: Name) -> http.Response {
   access.hold_token(edit tx, admin.id)
   id = error.found(tx.one<Int>("select id from {access.accounts()} where name = {name}"))
+  if id == access.admin_id {
+    fail error.conflict(
+      "admin's token is a setting, so change ADMIN_TOKEN and restart each copy of the server",
+      code: "token_is_a_setting",
+    )
+  }
+
   access.take_token(edit tx, id)
   token = auth.new_token()
   tx.must_change(

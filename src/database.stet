@@ -160,5 +160,9 @@ pub Migrations is db.Schema {
       "package",
       "not exists (select 1 from version where package_id = old.id)",
     ),
+
+    // An older build would accept this token, and can still run without it.
+    db.step("forget_admins_token", "update account set token_hash = null where name = 'admin'")
+      .ignorable(),
   ]
 }
