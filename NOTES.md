@@ -1,17 +1,5 @@
 # Notes
 
-## Open questions
-- **Does a provided name meet a requirement that has a version range?** SPEC.md says that it
-  "satisfies anything requiring that name", so it does, even if a real package has the same name.
-  That lets any maintainer's package stand in for `libssl >= 3`, and the gate then allows a change to
-  the real `libssl` that it would have refused. Debian would say no.
-- **How do two maintainers upgrade in lockstep?** A batch holds only its caller's packages. If
-  `lib 2` and `app 2` each need the other to move, either `app` first accepts both versions of
-  `lib`, or an administrator gives both packages to one maintainer for a while.
-- **Should each maintainer have a quota?** None has. One who maintains about 90 packages can use up
-  stable's million relations, and batches that add any are then refused until those packages are
-  replaced. Uploads to testing have no limit in all, and are never deleted.
-
 ## What must always hold
 1. After every promotion, drop-in or not, each stable package can be installed from stable.
 2. A batch moves whole or stays put, even if the server dies partway.
@@ -30,6 +18,9 @@
 
 ## Other rules
 - A package has one maintainer. An administrator uploads and promotes only packages assigned to them.
+- A batch holds only its caller's packages, even where two maintainers' upgrades each need the other.
+- There are no quotas, in stable or in testing. An administrator deals with a maintainer who fills
+  stable by handing their packages over.
 - A package's uploads, promotions and handovers take turns, so a handover only waits for the ones
   that came before it.
 - Everyone who is signed in can read the whole repository.
@@ -42,6 +33,8 @@
 - Nothing is ever removed from stable, except by being replaced.
 - A package never conflicts with itself, even in deciding what's a drop-in, and may meet its own
   requirement.
+- A provided name meets any requirement on that name, whatever the range, even if a real package has
+  that name.
 - A conflict with a name also rules out everything that provides it, whatever the range.
 - A package counts as a dependent even if another provider could meet its requirement. A package isn't
   its own dependent, and one with no stable version has none.

@@ -66,6 +66,10 @@ The three lists take `limit`, and `after` with the last page's `next`.
 A version is one to three numbers, compared from the left, and `2` is `2.0.0`. A `range` may have
 any of `at_least`, `above`, `at_most` and `below`. Stable holds one version of each package.
 
+**A provided name meets any requirement on that name, whatever the range, even if it's a real
+package's name.** So any maintainer's package that provides `tls` stands in for `tls >= 3`, and the gate
+may then allow a change to the real `tls` that it would have refused.
+
 | A promotion's refusal | `code` |
 |-|-|
 | 403 | `not_yours`, with the `package` |
