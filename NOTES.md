@@ -4,25 +4,40 @@
 1. After every promotion, drop-in or not, each stable package can be installed from stable.
 2. A batch moves whole or stays put, even if the server dies partway.
 3. Two batches that are each safe alone never break stable together.
-4. Only a package's maintainer uploads or promotes it, and only an administrator assigns it.
+4. Only a package's maintainer uploads it, and only an administrator assigns it. A version reaches
+   stable only if its maintainer at that moment promotes it directly, or has approved exactly that batch.
 5. A refusal names what would break and why, and never blames a package that could be installed.
    A safe batch is only refused if the search runs out of budget, or stable has no room for it.
    A drop-in, as README.md defines it, is never refused as undecided.
 6. The list of a package's dependents leaves none out, however indirect, and has nothing else.
 7. An uploaded version never changes and is never deleted. The history accounts for everything in
-   stable, and is never rewritten.
+   stable, shows who approved each version of a proposal, and is never rewritten.
 8. A token is shown once, to the administrator who made it, and isn't stored.
 9. Once a token's replacement has been answered, nothing that the old token sent is saved.
 10. Stable never grows too large for a promotion to read, since it could then never be made smaller.
 11. Only the current `ADMIN_TOKEN` signs in as `admin`.
+12. Once a withdrawal, handover, token replacement or cancellation has been answered, nothing more is
+    promoted on an approval that it ended.
+13. A proposal moves whole and at most once, whatever races it. One that isn't open keeps its state and
+    its approvals for good.
 
 ## Other rules
 - A package has one maintainer. An administrator uploads and promotes only packages assigned to them.
-- A batch holds only its caller's packages, even where two maintainers' upgrades each need the other.
-- There are no quotas, in stable or in testing. An administrator deals with a maintainer who fills
+- A batch that's promoted directly holds only its caller's packages. Any other needs a proposal.
+- Opening a proposal gets 400 for a body that isn't a batch, then 404 for any missing package, 404 for
+  any missing version, 403, and last 409 `not_in_testing`. Its 403 names no package.
+- A proposal's opener may cancel it even once they're no longer a member. If all of its packages are
+  the opener's, it still needs their approval.
+- A proposal that isn't open still shows each package's current maintainer, and that decides who gets 403.
+- A proposal is judged with its versions in the order of their packages' names, whichever order they
+  were sent in.
+- A promotion shows its `proposal` in the list of promotions too. A direct one has neither that nor
+  `approved_by`.
+- There are no quotas, in stable, in testing or on proposals. An administrator deals with a maintainer who fills
   stable by handing their packages over.
 - A package's uploads, promotions and handovers take turns, so a handover only waits for the ones
-  that came before it.
+  that came before it. Opening, approving, withdrawing from and promoting a proposal take a turn on
+  each of its packages.
 - Everyone who is signed in can read the whole repository.
 - Replacing a token is how to revoke one. It waits for that token's writes that are under way, and
   the rest get 401.
@@ -42,4 +57,5 @@
   marked `is_cut_short`. If the search gave up, `undecided` names where, and more may break than is listed.
 - Refused batches aren't in the history. A batch that's sent again after it went through gets 409
   `not_in_testing`. The `idempotency-key` header is ignored.
-- A batch may be up to 1 MiB, and any other request 64 KiB.
+- A proposal that's sent twice is opened twice.
+- A batch or a new proposal may be up to 1 MiB, and any other request 64 KiB.
