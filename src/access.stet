@@ -114,6 +114,14 @@ pub spec fn OwnPackage.is_held_by(self, caller: SignedIn<Login>, name: Str) -> B
 
 data Ownership is Row { id: Int, name: Text, maintainer_id: Int }
 
+// Shared locks would pass a handover that's waiting, for as long as they kept coming. These take
+// turns with it, and the order keeps two batches from deadlocking.
+fn lock_packages(edit tx: Tx, names: [Name]) -> List<Ownership> {
+  tx.all<Ownership>(
+    "select * from {Packages.rows()} where name = any({names}) order by id for no key update"
+  )
+}
+
 // Fails with 404 if one of the packages doesn't exist, or 403 if it's someone else's.
 pub fn lock_own_packages(edit tx: Tx, caller: SignedIn<Login>, names: [Name]) -> List<OwnPackage> {
   claim if succeeds {
@@ -133,17 +141,10 @@ pub fn lock_own_packages(edit tx: Tx, caller: SignedIn<Login>, names: [Name]) ->
     }
   }
 
-  // Shared locks would pass a handover that's waiting, for as long as they kept coming. These take
-  // turns with it, and the order keeps two batches from deadlocking.
-  rows = tx.all<Ownership>(
-    "select * from {Packages.rows()} where name = any({names}) order by id for no key update"
-  )
+  rows = lock_packages(edit tx, names)
   by_name = Map.of(rows, row => (row.name, row))
   names.map(name => {
-    found = by_name.get(name) else fail failures.about(
-      name,
-      error.new(404, "there's no such package", code: "no_such_package"),
-    )
+    found = by_name.get(name) else fail failures.no_such_package(name)
     if found.maintainer_id != caller.id.account_id {
       fail failures.about(
         name,
@@ -153,6 +154,23 @@ pub fn lock_own_packages(edit tx: Tx, caller: SignedIn<Login>, names: [Name]) ->
 
     OwnPackage { id: found.id, name: found.name, maintainer_id: found.maintainer_id }
   })
+}
+
+// A caller who maintains one of a proposal's packages. Until the transaction ends, none of those
+// can be reassigned, and nobody else can promote one.
+pub check Member { pub readonly account_id: Int }
+
+// Fails with 403 if the caller maintains none of the packages.
+pub fn lock_as_member(edit tx: Tx, caller: SignedIn<Login>, names: [Name]) -> Member {
+  rows = lock_packages(edit tx, names)
+  check_member(caller, rows.map(row => row.maintainer_id))
+  Member { account_id: caller.id.account_id }
+}
+
+pub fn check_member(caller: SignedIn<Login>, maintainer_ids: [Int]) {
+  if not maintainer_ids.has(caller.id.account_id) {
+    fail error.forbidden("you maintain none of this proposal's packages", code: "not_yours")
+  }
 }
 
 pub type Versions {}
@@ -216,4 +234,30 @@ pub fn moves() -> sql.Rows<Moves> { Moves.rows().read_only() }
 
 pub fn new_moves(turn: Turn) -> sql.Writable<Moves, sql.Everyone> {
   Moves.rows().restrict_to("promotion_id = {turn.number}")
+}
+
+pub type Proposals {}
+
+Proposals is tables.Shared {
+  name = "proposal"
+  fixed = ["opened_by"]
+}
+
+pub fn proposals() -> sql.Rows<Proposals> { Proposals.rows().read_only() }
+
+pub fn new_proposal(member: Member) -> sql.Writable<Proposals, sql.Everyone> {
+  Proposals.rows().restrict_to("opened_by = {member.account_id}")
+}
+
+pub type ProposedVersions {}
+
+ProposedVersions is tables.Shared {
+  name = "proposed_version"
+  fixed = ["proposal_id", "version_id"]
+}
+
+pub fn proposed_versions() -> sql.Rows<ProposedVersions> { ProposedVersions.rows().read_only() }
+
+pub fn new_proposed_versions(_: Member, id: Int) -> sql.Writable<ProposedVersions, sql.Everyone> {
+  ProposedVersions.rows().restrict_to("proposal_id = {id} and approved_by is null")
 }

@@ -164,5 +164,29 @@ pub Migrations is db.Schema {
     // An older build would accept this token, and can still run without it.
     db.step("forget_admins_token", "update account set token_hash = null where name = 'admin'")
       .ignorable(),
+
+    db.step(
+      "create_proposal",
+      """
+        create table proposal (
+          id bigserial primary key,
+          opened_by bigint not null references account,
+          state text not null default 'open'
+            check (state in ('open', 'promoted', 'cancelled', 'stale')));
+        create index proposal_by_state on proposal (state, id);
+        create table proposed_version (
+          proposal_id bigint not null references proposal,
+          version_id bigint not null,
+          approved_by bigint references account,
+          primary key (proposal_id, version_id));
+        create index proposed_by_version on proposed_version (version_id)
+        """,
+    ),
+
+    // A step that held `account` while it waited for `version` could deadlock with an upload.
+    db.step(
+      "link_proposed_version",
+      "alter table proposed_version add foreign key (version_id) references version",
+    ),
   ]
 }

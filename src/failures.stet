@@ -8,6 +8,10 @@ pub fn about(package: Str, take e: error.Error) -> error.Error {
   error.with_sentence(e, `{package}`, [("package", copy package)])
 }
 
+pub fn no_such_package(name: Str) -> error.Error {
+  about(name, error.new(404, "there's no such package", code: "no_such_package"))
+}
+
 // Like `http.json_errors`, with what `about` added.
 pub fn respond(request: http.Request, e: error.Error) -> http.Response {
   (_, values) = e.sentence() else return http.json_errors(request, e)

@@ -18,6 +18,7 @@ import ./history
 import ./impact
 import ./packages
 import ./promotions
+import ./proposals
 import ./uploads
 
 // These are the only writers, so a new route can't get round what's claimed of them.
@@ -27,6 +28,7 @@ claim never uses Db.write except [
   packages.assign,
   catalog.add,
   promotions.save,
+  proposals.open,
   access.wait_for_turn,
   access.hold_token,
   access.take_token,
@@ -49,6 +51,10 @@ claim before access.lock_own_packages(_, caller, _) inside db.change, db.transac
   any access.hold_token(_, login) returned _ { identical(login, caller.id) }
 }
 
+claim before access.lock_as_member(_, caller, _) inside db.change, db.transaction_no_retry {
+  any access.hold_token(_, login) returned _ { identical(login, caller.id) }
+}
+
 claim before access.wait_for_turn(_, caller) inside db.transaction_no_retry {
   any access.hold_token(_, login) returned _ { identical(login, caller.id) }
 }
@@ -65,6 +71,7 @@ fn add_routes(edit router: http.Router<Login>) {
   packages.add_routes(edit router)
   uploads.add_routes(edit router)
   promotions.add_routes(edit router)
+  proposals.add_routes(edit router)
   history.add_routes(edit router)
   impact.add_routes(edit router)
   router.health("/healthz", () => true)

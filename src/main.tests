@@ -276,13 +276,17 @@ fn maintainer_of(name: Str, releases: [Str]) -> TestClient {
 data Wanted is Json { package: Text, version: Text }
 
 // Each item is a name and a version, as in "lib 2".
-fn promote(client: TestClient, items: [Str]) -> Reply {
+fn batch_body(items: [Str]) -> Text {
   wanted = items.map(text => {
     release = notation.release(text)
     Wanted { package: release.name, version: "{release.version}" }
   })
 
-  client.post("/promotions", json.object().put("versions", wanted).finish())
+  json.object().put("versions", wanted).finish()
+}
+
+fn promote(client: TestClient, items: [Str]) -> Reply {
+  client.post("/promotions", batch_body(items))
 }
 
 // What's in an area, by name, as in "app 1.0.0, lib 2.0.0".
@@ -827,6 +831,108 @@ test "a package's stable dependents are listed with their maintainers, nearest f
   })
 }
 
+// ## Proposals
+
+data Team { ann: TestClient, bob: TestClient, cy: TestClient, dee: TestClient }
+
+// Ann's ssl 3 breaks Bob's curl 7 and Cy's git 1, and their next versions require it.
+fn with_team(scene: fn(Team)) {
+  with_server(() => {
+    (old_ssl, new_ssl) = ("requires ssl >=1 <2", "requires ssl >=3")
+    ann = maintainer_of("ann", ["ssl 1", "ssl 3"])
+    bob = maintainer_of("bob", ["curl 7, {old_ssl}", "curl 8, {new_ssl}", "wget 1, {old_ssl}"])
+    cy = maintainer_of("cy", ["git 1, {old_ssl}", "git 2, {new_ssl}"])
+    for (client, item) in [(ann, "ssl 1"), (bob, "curl 7"), (cy, "git 1")] {
+      expect promote(client, [item]).status() == 201
+    }
+
+    scene(Team { ann, bob, cy, dee: add_maintainer("dee") })
+  })
+}
+
+const trio: List<Str> = ["ssl 3", "curl 8", "git 2"]
+
+fn propose(client: TestClient, items: [Str]) -> Reply {
+  client.post("/proposals", batch_body(items))
+}
+
+// Returns the new proposal's id.
+fn opened(client: TestClient, items: [Str]) -> Int {
+  reply = propose(client, items)
+  expect reply.status() == 201
+  reply.int_at("id")
+}
+
+fn proposal(id: Int) -> Reply { admin().get("/proposals/{id}") }
+
+// Such as "201", or "409 not_open".
+fn outcome(reply: Reply) -> Text {
+  if reply.status() < 400 { "{reply.status()}" } else { "{reply.status()} {reply.text_at("code")}" }
+}
+
+fn waiting_for(reply: Reply) -> List<Text> {
+  List.filled_by(reply.int_at("waiting_for.size"), at => reply.text_at("waiting_for.{at}"))
+}
+
+fn proposal_ids(query: Str) -> List<Int> {
+  page = admin().get("/proposals?{query}")
+  List.filled_by(page.int_at("items.size"), at => page.int_at("items.{at}.id"))
+}
+
+test "a member opens a proposal, which waits for every member" {
+  with_team(team => {
+    reply = propose(team.ann, trio)
+    expect reply.status() == 201
+    expect reply.body
+      == `{"id":1,"opened_by":"ann","state":"open","waiting_for":["ann","bob","cy"],"versions":[`
+        + `{"package":"curl","version":"8.0.0","maintainer":"bob"},`
+        + `{"package":"git","version":"2.0.0","maintainer":"cy"},`
+        + `{"package":"ssl","version":"3.0.0","maintainer":"ann"}]}`
+    expect team.dee.get("/proposals/1").body == reply.body
+    expect proposal(2).status() == 404 and anonymous().get("/proposals/1").status() == 401
+
+    // It needn't be safe, and a version may be in several.
+    expect waiting_for(propose(team.bob, ["wget 1", "ssl 3", "curl 8"])) == ["ann", "bob"]
+  })
+}
+
+test "opening is refused for what's missing, then to an outsider, then for what's been promoted" {
+  with_team(team => {
+    for outsider in [team.dee, admin()] {
+      expect outcome(propose(outsider, trio)) == "403 not_yours"
+      expect outcome(propose(outsider, ["ssl 3", "curl 7"])) == "403 not_yours"
+      expect outcome(propose(outsider, ["ssl 3", "curl 9"])) == "404 no_such_version"
+    }
+
+    for (first, second, expected, package) in [
+      ("ssl 3", "curl 9", "404 no_such_version", "curl"),
+      ("ssl 3", "curl 7", "409 not_in_testing", "curl"),
+      ("ssl 1", "curl 9", "404 no_such_version", "curl"),
+      ("ssl 9", "zsh 1", "404 no_such_package", "zsh"),
+    ] {
+      refusal = propose(team.ann, [first, second])
+      expect outcome(refusal) == expected and refusal.text_at("package") == package
+    }
+
+    expect propose(team.ann, []).status() == 400
+    expect propose(team.bob, ["curl 8", "curl 7"]).status() == 400
+    expect proposal_ids("") == []
+  })
+}
+
+test "proposals are listed oldest first, a page at a time, without their versions" {
+  with_team(team => {
+    ids = [opened(team.ann, trio), opened(team.cy, ["git 2"]), opened(team.bob, ["wget 1"])]
+    first = team.dee.get("/proposals?limit=2")
+    expect first.json_at("items.1")
+      == `{"id":2,"opened_by":"cy","state":"open","waiting_for":["cy"]}`
+    expect proposal_ids("after={first.text_at("next")}") == [ids[2]]
+    expect proposal_ids("state=open&waiting_for=bob") == [ids[0], ids[2]]
+    expect proposal_ids("state=stale") == [] and proposal_ids("waiting_for=nobody") == []
+    expect team.dee.get("/proposals?state=closed").status() == 400
+  })
+}
+
 // ## The whole server
 
 test "over many random batches, stable changes just as the model says" {
@@ -963,6 +1069,9 @@ fn set_up_maintainer(name: Str) -> Customer {
     "rival-{name} 1",
   ])
   _ = client.get("/promotions?after={client.get("/promotions?limit=1").text_at("next")}")
+  _ = propose(client, ["{name}-app 2", "rival-{name} 2"])
+  _ = propose(client, ["{name}-app 2"])
+  _ = client.get("/proposals?after={client.get("/proposals?limit=1").text_at("next")}")
   _ = client.get("/packages/{name}-lib/dependents")
   _ = client.get("/packages/{name}-lib/versions/1")
   Customer {

@@ -6,11 +6,10 @@ import server/http { SignedIn }
 import server/slots
 import server/verbs { Verbs }
 import ./access { Login, OwnPackage, Turn }
+import ./batches { Batch, find_in_testing, is_batch }
 import ./catalog { Entry }
-import ./failures
 import ./gate { Breakage, Refusal }
 import ./history
-import ./names { Name }
 import ./releases { Release, relation_count }
 import ./versions { Version }
 
@@ -27,17 +26,15 @@ const max_wait = 60s
 
 pub fn add_routes(edit router: http.Router<Login>) {
   router.with(
-    http.Options { max_body: 1 << 20, time_limit: max_wait + 60s, cpu: 20s, memory: 3 << 30 },
+    http.Options {
+      max_body: batches.max_bytes,
+      time_limit: max_wait + 60s,
+      cpu: 20s,
+      memory: 3 << 30,
+    },
     group => { group.write("POST /promotions", promote) },
   )
 }
-
-data Item is Json { package: Name, version: Version }
-
-data Batch is Json { versions: List<Item> }
-  where not versions.is_empty(), "a batch needs at least one version",
-    Set.of(versions.map(item => item.package)).size == versions.size,
-    "a batch can have only one version of each package"
 
 // Promotions take turns anyway, so they queue here, where they don't hold a database connection.
 fn promote(caller: SignedIn<Login>, request: http.Request, batch: Batch) -> http.Response {
@@ -101,7 +98,7 @@ fn try_to_promote(
   }
 
   access.hold_token(edit tx, caller.id)
-  packages = access.lock_own_packages(edit tx, caller, batch.versions.map(item => item.package))
+  packages = access.lock_own_packages(edit tx, caller, batch.packages())
 
   // Stable can't change between here and the commit.
   turn = access.wait_for_turn(edit tx, caller)
@@ -131,15 +128,6 @@ fn check_room(relations: Int, room: Int) {
       "stable can't hold this many requirements, conflicts and virtual names",
       code: "stable_full",
     )
-  }
-}
-
-// There's an entry for each of the batch's items, and it's in testing.
-spec fn is_batch(entries: [Entry], batch: Batch) -> Bool {
-  entries.size == batch.versions.size and every at, item in batch.versions {
-    entries[at].package == item.package
-      and entries[at].version == item.version
-      and entries[at].area == :testing
   }
 }
 
@@ -173,33 +161,6 @@ spec fn were_read(releases: [Release], entries: [Entry]) -> Bool {
   any catalog.releases_of(_, asked) returned found {
     asked == entries and identical(found, releases)
   }
-}
-
-fn find_in_testing(edit tx: Tx, batch: Batch) -> List<Entry> {
-  claim if succeeds { is_batch(result, batch) }
-
-  names = batch.versions.map(item => item.package)
-  numbers = batch.versions.map(item => "{item.version}")
-  rows = tx.all<Entry>("""
-    select entry.* from {catalog.entries(access.versions())} entry
-    join unnest({names}::text[], {numbers}::text[]) item (package, version) using (package, version)
-    """)
-  found = Map.of(rows, entry => ((entry.package, entry.version), entry))
-
-  batch.versions.map(item => {
-    entry = found.get((item.package, item.version)) else fail failures.about(
-      item.package,
-      error.new(404, "that version hasn't been uploaded", code: "no_such_version"),
-    )
-    if entry.area != :testing {
-      fail failures.about(
-        item.package,
-        error.conflict("that version has already been promoted", code: "not_in_testing"),
-      )
-    }
-
-    copy entry
-  })
 }
 
 fn save(edit tx: Tx, turn: Turn, packages: [OwnPackage], entering: [Entry]) {

@@ -1,0 +1,111 @@
+// Proposals: batches that may hold several maintainers' packages. A member of one is anyone who now
+// maintains one of its packages.
+import error
+import format { Flat }
+import json { Json }
+import sql { Row }
+import server/db { Page, Tx }
+import server/http { Created, SignedIn }
+import server/owned
+import server/row
+import server/verbs { Verbs }
+import ./access { Login }
+import ./batches { Batch }
+import ./names { Name }
+import ./versions { Version }
+
+pub fn add_routes(edit router: http.Router<Login>) {
+  router.with(http.Options { max_body: batches.max_bytes, cpu: 10s }, group => {
+    group.change("POST /proposals", open)
+  })
+
+  router.query("GET /proposals", list)
+  router.query("GET /proposals/:id", show)
+}
+
+// ## Reading
+
+type State = open | promoted | cancelled | stale
+State is Json
+State is Row
+
+data Summary is Json, Row { id: Int, opened_by: Text, state: State, waiting_for: List<Text> }
+
+fn summaries() -> sql.Rows<Summary> {
+  """
+    select proposal.id, opener.name as opened_by, proposal.state,
+      array(
+        select account.name from {access.accounts()}
+        where proposal.state = 'open' and account.id in (
+          select package.maintainer_id from {access.proposed_versions()}
+          join {access.versions()} on version.id = proposed_version.version_id
+          join {access.packages()} on package.id = version.package_id
+          where proposed_version.proposal_id = proposal.id
+            and proposed_version.approved_by is distinct from package.maintainer_id)
+        order by account.name collate "C"
+      ) as waiting_for
+    from {access.proposals()} join {access.accounts()} opener on opener.id = proposal.opened_by
+    """
+}
+
+data Proposed is Json, Row { package: Name, version: Version, maintainer: Text, approved_by: Text? }
+data Proposal is Json { summary: Flat<Summary>, versions: List<Proposed> }
+
+// Fails with 404 if there's no such proposal.
+fn find(edit tx: Tx, id: Int) -> Proposal {
+  summary = error.found(tx.one<Summary>("select * from {summaries()} found where id = {id}"))
+  versions = tx.all<Proposed>("""
+    select package.name as package, version.number as version, maintainer.name as maintainer,
+      approver.name as approved_by
+    from {access.proposed_versions()}
+    join {access.versions()} on version.id = proposed_version.version_id
+    join {access.packages()} on package.id = version.package_id
+    join {access.accounts()} maintainer on maintainer.id = package.maintainer_id
+    left join {access.accounts()} approver on approver.id = proposed_version.approved_by
+    where proposed_version.proposal_id = {id}
+    order by package.name collate "C"
+    """)
+  Proposal { summary: Flat(summary), versions }
+}
+
+fn show(_: SignedIn<Login>, edit tx: Tx, id: Int) -> Proposal { find(edit tx, id) }
+
+data Filter is http.Query { state: State? = none, waiting_for: Name? = none }
+
+// Oldest first.
+fn list(
+  _: SignedIn<Login>,
+  edit tx: Tx,
+  filter: Filter,
+  paging: owned.Wanted<500>,
+) -> Page<Summary> {
+  var rows = summaries()
+  if filter.state is some(state) { rows = rows.where("state = {state}") }
+  if filter.waiting_for is some(name) {
+    rows = rows.where("state = 'open' and {name} = any(waiting_for)")
+  }
+
+  tx.page<Summary>(rows, "id", paging.page())
+}
+
+// ## Changing
+
+// A proposal needn't be safe, and opening one approves nothing.
+fn open(caller: SignedIn<Login>, edit tx: Tx, batch: Batch) -> Created<Proposal> {
+  access.hold_token(edit tx, caller.id)
+  batches.check_uploaded(edit tx, batch)
+  member = access.lock_as_member(edit tx, caller, batch.packages())
+
+  // With their packages locked, these stay in testing until a promotion can see the proposal.
+  version_ids = batches.find_in_testing(edit tx, batch).map(entry => entry.id)
+  id = row.required(
+    tx.execute_one<Int>(
+      "insert into {access.new_proposal(member)} (opened_by) values ({member.account_id}) returning id"
+    )
+  )
+  tx.execute("""
+    insert into {access.new_proposed_versions(member, id)} (proposal_id, version_id)
+    select {id}, unnest({version_ids}::bigint[])
+    """)
+  Created(find(edit tx, id))
+}
