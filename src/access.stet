@@ -249,6 +249,37 @@ pub fn new_proposal(member: Member) -> sql.Writable<Proposals, sql.Everyone> {
   Proposals.rows().restrict_to("opened_by = {member.account_id}")
 }
 
+// A proposal that was open when it was locked. Until the transaction ends, nobody else can change
+// its state or its approvals.
+pub check OpenProposal { pub readonly id: Int }
+
+// Fails with 409 if it isn't open.
+pub fn lock_open_proposal(edit tx: Tx, id: Int) -> OpenProposal {
+  _ = tx.one<Int>(
+    "select id from {Proposals.rows()} where id = {id} and state = 'open' for no key update"
+  ) else fail failures.not_open()
+  OpenProposal { id }
+}
+
+// Fails with 404 if there's no such proposal, 403 unless the caller opened it or is an
+// administrator, and 409 if it isn't open.
+pub fn proposal_to_cancel(
+  edit tx: Tx,
+  caller: SignedIn<Login>,
+  id: Int,
+) -> sql.Writable<Proposals, sql.Everyone> {
+  opener = error.found(tx.one<Int>("select opened_by from {proposals()} where id = {id}"))
+  if opener != caller.id.account_id and caller.role != Int(Role.administrator) {
+    fail error.forbidden(
+      "only its opener or an administrator cancels a proposal",
+      code: "not_yours",
+    )
+  }
+
+  _ = lock_open_proposal(edit tx, id)
+  Proposals.rows().where("id = {id}")
+}
+
 pub type ProposedVersions {}
 
 ProposedVersions is tables.Shared {

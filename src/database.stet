@@ -188,5 +188,28 @@ pub Migrations is db.Schema {
       "link_proposed_version",
       "alter table proposed_version add foreign key (version_id) references version",
     ),
+
+    // The database makes proposals stale, so that a promotion by an older build does too. Like
+    // every other writer, it locks them last and in order.
+    db.step(
+      "close_proposals",
+      """
+        create function close_proposals() returns trigger language plpgsql as $$ begin
+          update proposal set state = 'stale' where id = any(array(
+            select id from proposal where state = 'open' and id in (
+              select proposal_id from proposed_version join added using (version_id))
+            order by id for no key update));
+          return null;
+        end $$;
+        create trigger close_proposals after insert on promotion_move referencing new table as added
+          for each statement execute function close_proposals()
+        """,
+    ),
+    db_rules.on_update(
+      "proposal_only_closes",
+      "proposal",
+      "new.id = old.id and new.opened_by = old.opened_by and old.state = 'open' and new.state <> 'open'",
+    ),
+    db_rules.on_delete("proposal_is_never_deleted", "proposal", "false"),
   ]
 }

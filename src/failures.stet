@@ -12,6 +12,8 @@ pub fn no_such_package(name: Str) -> error.Error {
   about(name, error.new(404, "there's no such package", code: "no_such_package"))
 }
 
+pub fn not_open() -> error.Error { error.conflict("that proposal isn't open", code: "not_open") }
+
 // Like `http.json_errors`, with what `about` added.
 pub fn respond(request: http.Request, e: error.Error) -> http.Response {
   (_, values) = e.sentence() else return http.json_errors(request, e)

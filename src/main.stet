@@ -29,6 +29,7 @@ claim never uses Db.write except [
   catalog.add,
   promotions.save,
   proposals.open,
+  proposals.cancel,
   access.wait_for_turn,
   access.hold_token,
   access.take_token,
@@ -52,6 +53,10 @@ claim before access.lock_own_packages(_, caller, _) inside db.change, db.transac
 }
 
 claim before access.lock_as_member(_, caller, _) inside db.change, db.transaction_no_retry {
+  any access.hold_token(_, login) returned _ { identical(login, caller.id) }
+}
+
+claim before access.proposal_to_cancel(_, caller, _) inside db.change {
   any access.hold_token(_, login) returned _ { identical(login, caller.id) }
 }
 

@@ -933,6 +933,54 @@ test "proposals are listed oldest first, a page at a time, without their version
   })
 }
 
+fn cancel(client: TestClient, id: Int) -> Reply { client.post("/proposals/{id}/cancel", "") }
+
+test "only its opener or an administrator cancels a proposal, and just once" {
+  with_team(team => {
+    (first, second) = (opened(team.ann, trio), opened(team.ann, trio))
+    expect outcome(cancel(team.bob, first)) == "403 not_yours"
+    expect cancel(team.bob, 9).status() == 404
+
+    reply = cancel(admin(), first)
+    expect reply.status() == 200 and reply.text_at("state") == "cancelled"
+    expect waiting_for(reply) == [] and proposal_ids("waiting_for=bob") == [second]
+    expect outcome(cancel(team.ann, first)) == "409 not_open"
+    expect outcome(cancel(team.bob, first)) == "403 not_yours"
+
+    // The opener needn't still be a member.
+    _ = assign(admin(), "ssl", "dee")
+    expect cancel(team.dee, second).status() == 403 and cancel(team.ann, second).status() == 200
+  })
+}
+
+test "an open proposal goes stale when a promotion takes one of its versions" {
+  with_team(team => {
+    expect upload(team.cy, "git 1.1").status() == 201
+    ids = List.filled_by(2, _ => opened(team.bob, ["wget 1", "git 2"])) + [opened(team.ann, trio)]
+    expect cancel(team.bob, ids[1]).status() == 200
+
+    // A refusal takes nothing, and nor does another version of the same package.
+    expect promote(team.cy, ["git 2"]).status() == 409
+    expect promote(team.cy, ["git 1.1"]).status() == 201 and proposal_ids("state=stale") == []
+
+    expect promote(team.bob, ["wget 1"]).status() == 201
+    expect ids.map(id => proposal(id).text_at("state")) == ["stale", "cancelled", "open"]
+    expect waiting_for(proposal(ids[0])) == []
+    expect outcome(cancel(team.bob, ids[0])) == "409 not_open"
+  })
+}
+
+test "a proposal isn't opened on a version that's being promoted" {
+  with_team(team => {
+    statuses = each_while_uncommitted(other_promotion, 2, at => match at {
+      0 => promote(team.bob, ["wget 1"]).status()
+      else => propose(team.ann, ["ssl 3", "wget 1"]).status()
+    })
+
+    expect statuses == [201, 409]
+  })
+}
+
 // ## The whole server
 
 test "over many random batches, stable changes just as the model says" {

@@ -19,6 +19,7 @@ pub fn add_routes(edit router: http.Router<Login>) {
     group.change("POST /proposals", open)
   })
 
+  router.change("POST /proposals/:id/cancel", cancel)
   router.query("GET /proposals", list)
   router.query("GET /proposals/:id", show)
 }
@@ -108,4 +109,11 @@ fn open(caller: SignedIn<Login>, edit tx: Tx, batch: Batch) -> Created<Proposal>
     select {id}, unnest({version_ids}::bigint[])
     """)
   Created(find(edit tx, id))
+}
+
+fn cancel(caller: SignedIn<Login>, edit tx: Tx, id: Int) -> Proposal {
+  access.hold_token(edit tx, caller.id)
+  proposal = access.proposal_to_cancel(edit tx, caller, id)
+  tx.must_change("update {proposal} set state = 'cancelled'")
+  find(edit tx, id)
 }
