@@ -158,13 +158,13 @@ pub fn lock_own_packages(edit tx: Tx, caller: SignedIn<Login>, names: [Name]) ->
 
 // A caller who maintains one of a proposal's packages. Until the transaction ends, none of those
 // can be reassigned, and nobody else can promote one.
-pub check Member { pub readonly account_id: Int }
+pub check Member { pub readonly account_id: Int, packages: List<Ownership> }
 
 // Fails with 403 if the caller maintains none of the packages.
 pub fn lock_as_member(edit tx: Tx, caller: SignedIn<Login>, names: [Name]) -> Member {
   rows = lock_packages(edit tx, names)
   check_member(caller, rows.map(row => row.maintainer_id))
-  Member { account_id: caller.id.account_id }
+  Member { account_id: caller.id.account_id, packages: rows }
 }
 
 pub fn check_member(caller: SignedIn<Login>, maintainer_ids: [Int]) {
@@ -291,4 +291,19 @@ pub fn proposed_versions() -> sql.Rows<ProposedVersions> { ProposedVersions.rows
 
 pub fn new_proposed_versions(_: Member, id: Int) -> sql.Writable<ProposedVersions, sql.Everyone> {
   ProposedVersions.rows().restrict_to("proposal_id = {id} and approved_by is null")
+}
+
+// The versions of the member's own packages, in just this proposal. Nobody approves in another's
+// name.
+pub fn own_approvals(
+  member: Member,
+  proposal: OpenProposal,
+) -> sql.Writable<ProposedVersions, sql.Everyone> {
+  own = member.packages.filter(package => package.maintainer_id == member.account_id)
+  ProposedVersions.rows()
+    .where("""
+      proposal_id = {proposal.id} and version_id in (
+        select version.id from {versions()} where version.package_id = any({own.map(it => it.id)}))
+      """)
+    .restrict_to("true", after_write: "approved_by is null or approved_by = {member.account_id}")
 }

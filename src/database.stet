@@ -211,5 +211,49 @@ pub Migrations is db.Schema {
       "new.id = old.id and new.opened_by = old.opened_by and old.state = 'open' and new.state <> 'open'",
     ),
     db_rules.on_delete("proposal_is_never_deleted", "proposal", "false"),
+
+    // The database ends approvals too. Each of these waits for a promotion that has locked the
+    // proposal, and leaves it alone if that closed it.
+    db.step(
+      "handover_ends_approvals",
+      """
+        create function handover_ends_approvals() returns trigger language plpgsql as $$
+        declare
+          versions bigint[] := array(select id from version where package_id = new.id);
+          locked bigint[] := array(
+            select id from proposal where state = 'open' and id in (
+              select proposal_id from proposed_version
+              where version_id = any(versions) and approved_by is not null)
+            order by id for no key update);
+        begin
+          update proposed_version set approved_by = null
+          where proposal_id = any(locked) and version_id = any(versions);
+          return null;
+        end $$;
+        create trigger handover_ends_approvals after update on package for each row
+          when (new.maintainer_id <> old.maintainer_id) execute function handover_ends_approvals()
+        """,
+    ),
+    db.step(
+      "new_token_ends_approvals",
+      """
+        create index proposed_by_approver on proposed_version (approved_by, proposal_id)
+          where approved_by is not null;
+        create function new_token_ends_approvals() returns trigger language plpgsql as $$
+        declare
+          locked bigint[] := array(
+            select id from proposal where state = 'open' and id in (
+              select proposal_id from proposed_version where approved_by = new.id)
+            order by id for no key update);
+        begin
+          update proposed_version set approved_by = null
+          where proposal_id = any(locked) and approved_by = new.id;
+          return null;
+        end $$;
+        create trigger new_token_ends_approvals after update on account for each row
+          when (new.token_hash is distinct from old.token_hash)
+          execute function new_token_ends_approvals()
+        """,
+    ),
   ]
 }

@@ -29,6 +29,7 @@ claim never uses Db.write except [
   catalog.add,
   promotions.save,
   proposals.open,
+  proposals.set_approver,
   proposals.cancel,
   access.wait_for_turn,
   access.hold_token,

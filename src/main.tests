@@ -981,6 +981,106 @@ test "a proposal isn't opened on a version that's being promoted" {
   })
 }
 
+fn approve(client: TestClient, id: Int) -> Reply { client.post("/proposals/{id}/approval", "") }
+fn withdraw(client: TestClient, id: Int) -> Reply { client.delete("/proposals/{id}/approval") }
+
+// Ann opens the trio, and all three approve it.
+fn approved_trio(team: Team) -> Int {
+  id = opened(team.ann, trio)
+  for client in [team.ann, team.bob, team.cy] { expect approve(client, id).status() == 200 }
+  id
+}
+
+// Who approved each version of a proposal or a promotion, or "-" if nobody has.
+fn approvers(reply: Reply) -> List<Text> {
+  json.parse(reply.body).at("versions").items().map(it => it.at("approved_by").opt_text() else "-")
+}
+
+test "a member approves and withdraws all of their own versions, in one proposal" {
+  with_team(team => {
+    (id, other) = (opened(team.ann, ["ssl 3", "curl 8", "wget 1"]), opened(team.ann, trio))
+    for _ in 0..2 {
+      reply = approve(team.bob, id)
+      expect approvers(reply) == ["bob", "-", "bob"] and waiting_for(reply) == ["ann"]
+    }
+
+    expect waiting_for(proposal(other)) == ["ann", "bob", "cy"]
+    expect proposal_ids("waiting_for=bob") == [other]
+    expect waiting_for(approve(team.ann, id)) == [] and approve(team.bob, other).status() == 200
+
+    for _ in 0..2 {
+      reply = withdraw(team.bob, id)
+      expect approvers(reply) == ["-", "ann", "-"] and waiting_for(reply) == ["bob"]
+    }
+
+    expect approvers(proposal(other)) == ["bob", "-", "-"]
+    expect approve(team.bob, 9).status() == 404 and withdraw(team.bob, 9).status() == 404
+  })
+}
+
+test "a handover or a new token ends approvals in each open proposal, and in no other" {
+  is_handover = each(true, false)
+  with_team(team => {
+    ids = List.filled_by(3, _ => approved_trio(team))
+    expect cancel(team.ann, ids[1]).status() == 200
+    stale = opened(team.bob, ["curl 8", "wget 1"])
+    expect approve(team.bob, stale).status() == 200
+      and promote(team.bob, ["wget 1"]).status() == 201
+
+    if is_handover { _ = assign(admin(), "curl", "dee") } else { _ = replace_token("bob") }
+    expect approvers(proposal(ids[0])) == ["-", "cy", "ann"]
+    expect approvers(proposal(ids[1])) == ["bob", "cy", "ann"]
+    expect approvers(proposal(ids[2])) == ["-", "cy", "ann"]
+    expect approvers(proposal(stale)) == ["bob", "bob"] and waiting_for(proposal(stale)) == []
+  })
+}
+
+test "a handover ends only that package's approval" {
+  with_team(team => {
+    id = opened(team.bob, ["curl 8", "wget 1"])
+    _ = approve(team.bob, id)
+    expect assign(admin(), "wget", "dee").status() == 200
+    expect approvers(proposal(id)) == ["bob", "-"]
+  })
+}
+
+test "changing ADMIN_TOKEN ends no approval" {
+  with_team(team => {
+    _ = assign(admin(), "curl", "admin")
+    id = opened(team.ann, trio)
+    expect approve(admin(), id).status() == 200
+    Keys.put("ADMIN_TOKEN", "another token for the admin".bytes)
+    scenarios.start([])
+    expect approvers(team.ann.get("/proposals/{id}")) == ["admin", "-", "-"]
+  })
+}
+
+test "an approval that's under way doesn't outlive a handover or a new token" {
+  is_handover = each(true, false)
+  with_team(team => {
+    id = opened(team.ann, trio)
+    statuses = each_while_uncommitted("select from proposal for update", 2, at => match at {
+      0 => approve(team.bob, id).status()
+      else =>
+        (if is_handover { assign(admin(), "curl", "dee") } else { replace_token("bob") }).status()
+    })
+
+    expect statuses == [200, if is_handover { 200 } else { 201 }]
+    expect approvers(proposal(id)) == ["-", "-", "-"]
+  })
+}
+
+test "an approval waits for a handover or a cancellation that's under way, and then respects it" {
+  with_team(team => {
+    id = opened(team.ann, trio)
+    handover: Sql = "update package set maintainer_id = 1 where name = 'curl'"
+    expect while_uncommitted(handover, () => approve(team.bob, id).status()) == 403
+    cancellation: Sql = "update proposal set state = 'cancelled'"
+    expect while_uncommitted(cancellation, () => approve(team.cy, id).status()) == 409
+    expect approvers(proposal(id)) == ["-", "-", "-"]
+  })
+}
+
 // ## The whole server
 
 test "over many random batches, stable changes just as the model says" {

@@ -11,6 +11,7 @@ import server/row
 import server/verbs { Verbs }
 import ./access { Login }
 import ./batches { Batch }
+import ./failures
 import ./names { Name }
 import ./versions { Version }
 
@@ -19,6 +20,8 @@ pub fn add_routes(edit router: http.Router<Login>) {
     group.change("POST /proposals", open)
   })
 
+  router.change("POST /proposals/:id/approval", approve)
+  router.change("DELETE /proposals/:id/approval", withdraw)
   router.change("POST /proposals/:id/cancel", cancel)
   router.query("GET /proposals", list)
   router.query("GET /proposals/:id", show)
@@ -49,7 +52,16 @@ fn summaries() -> sql.Rows<Summary> {
     """
 }
 
-data Proposed is Json, Row { package: Name, version: Version, maintainer: Text, approved_by: Text? }
+data Proposed is Row {
+  package: Name,
+  version: Version,
+  maintainer: Text,
+  maintainer_id: Int = 0,
+  approved_by: Text?,
+}
+
+Proposed is Json { skip maintainer_id }
+
 data Proposal is Json { summary: Flat<Summary>, versions: List<Proposed> }
 
 // Fails with 404 if there's no such proposal.
@@ -57,7 +69,7 @@ fn find(edit tx: Tx, id: Int) -> Proposal {
   summary = error.found(tx.one<Summary>("select * from {summaries()} found where id = {id}"))
   versions = tx.all<Proposed>("""
     select package.name as package, version.number as version, maintainer.name as maintainer,
-      approver.name as approved_by
+      package.maintainer_id, approver.name as approved_by
     from {access.proposed_versions()}
     join {access.versions()} on version.id = proposed_version.version_id
     join {access.packages()} on package.id = version.package_id
@@ -68,6 +80,21 @@ fn find(edit tx: Tx, id: Int) -> Proposal {
     """)
   Proposal { summary: Flat(summary), versions }
 }
+
+// Fails with 404, 403 or 409 `not_open`, in that order. This takes no lock, so an outsider can't
+// hold anyone up, and a write has to ask again once it has its locks.
+fn find_as_member(edit tx: Tx, caller: SignedIn<Login>, id: Int) -> Proposal {
+  proposal = find(edit tx, id)
+  access.check_member(caller, proposal.versions.map(it => it.maintainer_id))
+  proposal.check_open()
+  proposal
+}
+
+fn Proposal.check_open(self) {
+  if @summary.value.state != :open { fail failures.not_open() }
+}
+
+fn Proposal.packages(self) -> List<Name> { @versions.map(it => it.package) }
 
 fn show(_: SignedIn<Login>, edit tx: Tx, id: Int) -> Proposal { find(edit tx, id) }
 
@@ -109,6 +136,26 @@ fn open(caller: SignedIn<Login>, edit tx: Tx, batch: Batch) -> Created<Proposal>
     select {id}, unnest({version_ids}::bigint[])
     """)
   Created(find(edit tx, id))
+}
+
+fn approve(caller: SignedIn<Login>, edit tx: Tx, id: Int) -> Proposal {
+  set_approver(edit tx, caller, id, caller.id.account_id)
+}
+
+// A handover ends an approval, so the caller's are all on packages that they still maintain.
+fn withdraw(caller: SignedIn<Login>, edit tx: Tx, id: Int) -> Proposal {
+  set_approver(edit tx, caller, id, none)
+}
+
+fn set_approver(edit tx: Tx, caller: SignedIn<Login>, id: Int, approver: Int?) -> Proposal {
+  access.hold_token(edit tx, caller.id)
+  member = access.lock_as_member(edit tx, caller, find_as_member(edit tx, caller, id).packages())
+  proposal = access.lock_open_proposal(edit tx, id)
+  tx.execute("""
+    update {access.own_approvals(member, proposal)} set approved_by = {approver}
+    where approved_by is distinct from {approver}
+    """)
+  find(edit tx, id)
 }
 
 fn cancel(caller: SignedIn<Login>, edit tx: Tx, id: Int) -> Proposal {
