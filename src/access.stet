@@ -211,11 +211,16 @@ pub fn wait_for_turn(edit tx: Tx, caller: SignedIn<Login>) -> Turn {
   Turn { number: row.required(number), account_id: caller.id.account_id }
 }
 
-pub fn versions_to_promote(
-  _: Turn,
-  packages: [OwnPackage],
-) -> sql.Writable<Versions, sql.Everyone> {
-  Versions.rows().where("package_id = any({packages.map(package => package.id)})")
+// Why a promotion may change its packages.
+pub type Mandate = own(List<OwnPackage>) | proposal(OpenProposal, Member)
+
+pub fn versions_to_promote(_: Turn, mandate: Mandate) -> sql.Writable<Versions, sql.Everyone> {
+  package_ids = match mandate {
+    :own(packages) => packages.map(package => package.id)
+    :proposal(_, member) => member.packages.map(package => package.id)
+  }
+
+  Versions.rows().where("package_id = any({package_ids})")
 }
 
 pub type Promotions {}
@@ -259,6 +264,27 @@ pub fn lock_open_proposal(edit tx: Tx, id: Int) -> OpenProposal {
     "select id from {Proposals.rows()} where id = {id} and state = 'open' for no key update"
   ) else fail failures.not_open()
   OpenProposal { id }
+}
+
+// Like `lock_open_proposal`, and also locks the ones that its promotion would make stale. If those
+// were left until later, they'd be locked out of order, and could deadlock with a token's
+// replacement.
+pub fn lock_proposal_and_rivals(edit tx: Tx, _: Turn, id: Int) -> OpenProposal {
+  locked = tx.all<Int>("""
+    select id from {Proposals.rows()} where state = 'open' and id in (
+      select rival.proposal_id from {ProposedVersions.rows()} rival where rival.version_id in (
+        select own.version_id from {ProposedVersions.rows()} own where own.proposal_id = {id}))
+    order by id for no key update
+    """)
+  if not locked.has(id) { fail failures.not_open() }
+  OpenProposal { id }
+}
+
+pub fn proposal_to_promote(
+  _: Turn,
+  proposal: OpenProposal,
+) -> sql.Writable<Proposals, sql.Everyone> {
+  Proposals.rows().where("id = {proposal.id}")
 }
 
 // Fails with 404 if there's no such proposal, 403 unless the caller opened it or is an

@@ -255,5 +255,11 @@ pub Migrations is db.Schema {
           execute function new_token_ends_approvals()
         """,
     ),
+
+    // The history's approvers are the proposal's, which stay as they are once it's closed.
+    db.step(
+      "link_promotion_to_proposal",
+      "alter table promotion add column proposal_id bigint unique references proposal",
+    ),
   ]
 }

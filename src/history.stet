@@ -1,4 +1,5 @@
-// The record of promotions: who moved which versions to stable, when, and in place of what.
+// The record of promotions: who moved which versions to stable, when, in place of what, and on
+// whose approval.
 import error
 import format
 import json { Json }
@@ -17,10 +18,10 @@ pub fn add_routes(edit router: http.Router<Login>) {
 }
 
 // Call this before the versions move, while the ones that they replace are still stable.
-pub fn record(edit tx: Tx, turn: Turn, version_ids: [Int]) {
+pub fn record(edit tx: Tx, turn: Turn, version_ids: [Int], proposal_id: Int?) {
   tx.execute("""
-    insert into {access.new_promotion(turn)} (id, promoted_by, promoted_at)
-    values ({turn.number}, {turn.account_id}, {Clock.now()})
+    insert into {access.new_promotion(turn)} (id, promoted_by, promoted_at, proposal_id)
+    values ({turn.number}, {turn.account_id}, {Clock.now()}, {proposal_id})
     """)
   tx.execute("""
     insert into {access.new_moves(turn)} (promotion_id, version_id, replaced_id)
@@ -32,27 +33,32 @@ pub fn record(edit tx: Tx, turn: Turn, version_ids: [Int]) {
     """)
 }
 
-data Summary is Json, Row { id: Int, promoted_by: Text, promoted_at: Moment }
+data Summary is Json, Row { id: Int, promoted_by: Text, promoted_at: Moment, proposal: Int? }
 
 fn summaries() -> sql.Rows<Summary> {
   """
-    select promotion.id, account.name as promoted_by, promotion.promoted_at
+    select promotion.id, account.name as promoted_by, promotion.promoted_at,
+      promotion.proposal_id as proposal
     from {access.promotions()} join {access.accounts()} on account.id = promotion.promoted_by
     """
 }
 
-data Move is Json, Row { package: Text, version: Version, replaced: Version? }
+data Move is Json, Row { package: Text, version: Version, replaced: Version?, approved_by: Text? }
 pub data Promotion is Json { summary: format.Flat<Summary>, versions: List<Move> }
 
 // Fails with 404 if there's no such promotion.
 pub fn find(edit tx: Tx, id: Int) -> Promotion {
   summary = error.found(tx.one<Summary>("select * from {summaries()} found where id = {id}"))
   versions = tx.all<Move>("""
-    select package.name as package, entering.number as version, leaving.number as replaced
+    select package.name as package, entering.number as version, leaving.number as replaced,
+      approver.name as approved_by
     from {access.moves()}
     join {access.versions()} entering on entering.id = promotion_move.version_id
     left join {access.versions()} leaving on leaving.id = promotion_move.replaced_id
     join {access.packages()} on package.id = entering.package_id
+    left join {access.proposed_versions()}
+      on proposed_version.proposal_id = {summary.proposal} and proposed_version.version_id = entering.id
+    left join {access.accounts()} approver on approver.id = proposed_version.approved_by
     where promotion_move.promotion_id = {id}
     order by package.name
     """)

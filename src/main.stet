@@ -37,7 +37,8 @@ claim never uses Db.write except [
 ]
 
 claim never uses catalog.add except [uploads.upload]
-claim never uses promotions.save except [promotions.try_to_promote]
+claim never uses promotions.move_batch except [promotions.try_to_promote, proposals.try_to_promote]
+claim never uses promotions.save except [promotions.move_batch]
 claim never uses access.versions_to_promote except [promotions.save]
 
 // Nothing is written unless that transaction has found the caller's token still good.

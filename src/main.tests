@@ -1081,6 +1081,117 @@ test "an approval waits for a handover or a cancellation that's under way, and t
   })
 }
 
+fn promote_proposal(client: TestClient, id: Int) -> Reply {
+  client.post("/proposals/{id}/promote", "")
+}
+
+fn not_approved(reply: Reply) -> List<Text> {
+  expect outcome(reply) == "409 not_approved"
+  waiting_for(reply)
+}
+
+const before_trio: Str = "curl 7.0.0, git 1.0.0, ssl 1.0.0"
+const after_trio: Str = "curl 8.0.0, git 2.0.0, ssl 3.0.0"
+
+test "a proposal is promoted once everyone approves, and the history shows them for good" {
+  with_team(team => {
+    id = opened(team.ann, trio)
+    for client in [team.ann, team.bob, team.bob] { expect approve(client, id).status() == 200 }
+    expect not_approved(promote_proposal(team.ann, id)) == ["cy"] and area("stable") == before_trio
+    expect approve(team.cy, id).status() == 200
+
+    promotion = promote_proposal(team.bob, id)
+    expect promotion.status() == 201 and area("stable") == after_trio
+    expect promotion.text_at("promoted_by") == "bob" and promotion.int_at("proposal") == id
+    expect promotion.json_at("versions")
+      == `[{"package":"curl","version":"8.0.0","replaced":"7.0.0","approved_by":"bob"},`
+        + `{"package":"git","version":"2.0.0","replaced":"1.0.0","approved_by":"cy"},`
+        + `{"package":"ssl","version":"3.0.0","replaced":"1.0.0","approved_by":"ann"}]`
+    expect proposal(id).text_at("state") == "promoted"
+    expect proposal(id).int_at("promotion") == promotion.int_at("id")
+    expect outcome(promote_proposal(team.bob, id)) == "409 not_open"
+
+    expect assign(admin(), "curl", "dee").status() == 200 and replace_token("cy").status() == 201
+    expect approvers(proposal(id)) == ["bob", "cy", "ann"] and waiting_for(proposal(id)) == []
+    expect proposal(id).text_at("versions.0.maintainer") == "dee"
+    expect team.dee.get("/promotions/{promotion.int_at("id")}").body == promotion.body
+    expect team.dee.get("/promotions").int_at("items.3.proposal") == id
+    expect not team.dee.get("/promotions/1").body.contains("proposal")
+  })
+}
+
+test "only a member approves, withdraws or promotes, and an outsider gets 403 before `not_open`" {
+  with_team(team => {
+    id = opened(team.ann, trio)
+    for is_open in [true, false] {
+      for outsider in [team.dee, admin()] {
+        for reply in [
+          approve(outsider, id),
+          withdraw(outsider, id),
+          promote_proposal(outsider, id),
+        ] {
+          expect outcome(reply) == "403 not_yours"
+        }
+      }
+
+      if is_open { expect cancel(admin(), id).status() == 200 }
+    }
+
+    for reply in [approve(team.bob, id), withdraw(team.bob, id), promote_proposal(team.bob, id)] {
+      expect outcome(reply) == "409 not_open"
+    }
+
+    expect promote_proposal(team.dee, 9).status() == 404
+  })
+}
+
+test "approvals count for just their own proposal, and its promotion makes the other stale" {
+  with_team(team => {
+    (first, second) = (approved_trio(team), opened(team.ann, trio))
+    expect not_approved(promote_proposal(team.ann, second)) == ["ann", "bob", "cy"]
+    expect proposal_ids("waiting_for=bob") == [second]
+    expect outcome(promote(team.ann, trio)) == "403 not_yours"
+
+    expect withdraw(team.bob, first).status() == 200
+    expect not_approved(promote_proposal(team.ann, first)) == ["bob"]
+    expect approve(team.bob, first).status() == 200
+    expect promote_proposal(team.cy, first).status() == 201
+
+    expect proposal(second).text_at("state") == "stale"
+    expect proposal_ids("waiting_for=bob") == [] and proposal_ids("state=stale") == [second]
+  })
+}
+
+test "a package that changes hands has to be approved again, even if it's handed back" {
+  with_team(team => {
+    id = approved_trio(team)
+    expect assign(admin(), "curl", "bob").status() == 200 and waiting_for(proposal(id)) == []
+    _ = assign(admin(), "curl", "dee")
+    expect waiting_for(proposal(id)) == ["dee"] and approve(team.bob, id).status() == 403
+    _ = assign(admin(), "curl", "bob")
+    expect waiting_for(proposal(id)) == ["bob"]
+    _ = assign(admin(), "git", "ann")
+    expect waiting_for(proposal(id)) == ["ann", "bob"]
+    expect approvers(proposal(id)) == ["-", "-", "ann"]
+
+    expect approve(team.ann, id).status() == 200 and approve(team.bob, id).status() == 200
+    expect approvers(promote_proposal(team.ann, id)) == ["bob", "ann", "ann"]
+  })
+}
+
+test "a member whose token is replaced approves again, and approvals outlast a restart" {
+  with_team(team => {
+    id = approved_trio(team)
+    bob = with_token("bob", replace_token("bob").text_at("token"))
+    expect not_approved(promote_proposal(team.ann, id)) == ["bob"]
+    expect approve(team.bob, id).status() == 401 and approve(bob, id).status() == 200
+
+    scenarios.kill()
+    scenarios.start([])
+    expect promote_proposal(team.ann, id).status() == 201
+  })
+}
+
 // ## The whole server
 
 test "over many random batches, stable changes just as the model says" {
@@ -1210,15 +1321,24 @@ test "batches that are sent at once are answered as if they had come in turn" (s
 }
 
 fn set_up_maintainer(name: Str) -> Customer {
-  client =
-    maintainer_of(name, ["{name}-lib 1", "{name}-app 1, requires {name}-lib", "{name}-app 2"])
-  _ = promote(client, ["{name}-lib 1", "{name}-app 1"])
-  _ = promote(maintainer_of("rival-of-{name}", ["rival-{name} 1", "rival-{name} 2"]), [
-    "rival-{name} 1",
+  client = maintainer_of(name, [
+    "{name}-lib 1",
+    "{name}-app 1, requires {name}-lib",
+    "{name}-app 2",
+    "{name}-tool 1",
+    "{name}-tool 2",
   ])
+  rival = maintainer_of("rival-of-{name}", ["rival-{name} 1", "rival-{name} 2"])
+  _ = promote(client, ["{name}-lib 1", "{name}-app 1"])
+  _ = promote(rival, ["rival-{name} 1"])
   _ = client.get("/promotions?after={client.get("/promotions?limit=1").text_at("next")}")
-  _ = propose(client, ["{name}-app 2", "rival-{name} 2"])
-  _ = propose(client, ["{name}-app 2"])
+
+  // The rival has approved a proposal of their own, but not the one that they share.
+  own = opened(client, ["{name}-tool 1"])
+  _ = approve(client, own)
+  _ = promote_proposal(client, own)
+  _ = approve(rival, opened(rival, ["rival-{name} 2"]))
+  _ = approve(client, opened(client, ["{name}-tool 2", "rival-{name} 2"]))
   _ = client.get("/proposals?after={client.get("/proposals?limit=1").text_at("next")}")
   _ = client.get("/packages/{name}-lib/dependents")
   _ = client.get("/packages/{name}-lib/versions/1")
@@ -1229,6 +1349,10 @@ fn set_up_maintainer(name: Str) -> Customer {
     never_changes: [
       ([client], "select id, name, role, token_hash::text from account"),
       ([client], "select * from package"),
+      (
+        [client],
+        "select proposed_version.* from proposed_version join account on account.id = approved_by where name <> {name}",
+      ),
       (
         [client],
         "select version.* from version join package on package.id = package_id where name not like {name} || '-%'",

@@ -5,7 +5,7 @@ import server/db { Tx }
 import server/http { SignedIn }
 import server/slots
 import server/verbs { Verbs }
-import ./access { Login, OwnPackage, Turn }
+import ./access { Login, Mandate, OwnPackage, Turn }
 import ./batches { Batch, find_in_testing, is_batch }
 import ./catalog { Entry }
 import ./gate { Breakage, Refusal }
@@ -24,19 +24,15 @@ const max_relations = 1_000_000
 // How long a batch may wait behind others.
 const max_wait = 60s
 
+// What a request needs to wait for its turn, read stable and search it.
+pub const limits = http.Options { time_limit: max_wait + 60s, cpu: 20s, memory: 3 << 30 }
+
 pub fn add_routes(edit router: http.Router<Login>) {
-  router.with(
-    http.Options {
-      max_body: batches.max_bytes,
-      time_limit: max_wait + 60s,
-      cpu: 20s,
-      memory: 3 << 30,
-    },
-    group => { group.write("POST /promotions", promote) },
-  )
+  router.with(http.Options { ..limits, max_body: batches.max_bytes }, group => {
+    group.write("POST /promotions", promote)
+  })
 }
 
-// Promotions take turns anyway, so they queue here, where they don't hold a database connection.
 fn promote(caller: SignedIn<Login>, request: http.Request, batch: Batch) -> http.Response {
   claim before try_to_promote(_, by, _, asked) {
     by.id.account_id == caller.id.account_id and asked == batch
@@ -47,12 +43,17 @@ fn promote(caller: SignedIn<Login>, request: http.Request, batch: Batch) -> http
     db.transaction_no_retry returned _ and save returned _
   }
 
+  run_in_queue(tx => try_to_promote(edit tx, caller, request, batch))
+}
+
+// Promotions take turns anyway, so they queue here, where they don't hold a database connection.
+pub fn run_in_queue<E>(
+  attempt: fn(edit Tx) -> history.Promotion fails E | Refused | error.Error,
+) -> http.Response {
   slots.run_when_free("promotions", () => 1, max_wait, () => {
     // Only this kind of transaction may call `compute`, which keeps other requests from waiting for
     // the search. Nothing in it can deadlock, so it needs no retries.
-    promoted = db.transaction_no_retry(
-      tx => try_to_promote(edit tx, caller, request, batch)
-    ) catch Refused(refused) {
+    promoted = db.transaction_no_retry(tx => attempt(edit tx)) catch Refused(refused) {
       return http.json(409, json.encode(refused))
     }
 
@@ -71,10 +72,35 @@ fn try_to_promote(
   claim before catalog.stable_entries(_) { access.wait_for_turn returned _ }
 
   // What's saved is the caller's batch, of their own packages, and the gate has allowed just that.
-  claim before save(_, turn, packages, entering) {
+  claim before save(_, turn, mandate, entering) {
     is_batch(entering, batch)
-      and are_own(packages, caller, batch)
+      and (mandate is :own(packages) and are_own(packages, caller, batch))
       and (any access.wait_for_turn(_, _) returned given { given.number == turn.number })
+      and was_allowed(entering)
+  }
+
+  claim if succeeds { save returned _ }
+  claim move_batch.calls.size <= 1
+
+  access.hold_token(edit tx, caller.id)
+  packages = access.lock_own_packages(edit tx, caller, batch.packages())
+  turn = access.wait_for_turn(edit tx, caller)
+  move_batch(edit tx, request, turn, :own(packages), batch)
+}
+
+// With the turn held, stable can't change between here and the commit.
+pub fn move_batch(
+  edit tx: Tx,
+  request: http.Request,
+  turn: Turn,
+  mandate: Mandate,
+  batch: Batch,
+) -> history.Promotion {
+  // What's saved is this batch, and the gate has allowed just that.
+  claim before save(_, in_turn, by, entering) {
+    in_turn.number == turn.number
+      and identical(by, mandate)
+      and is_batch(entering, batch)
       and was_allowed(entering)
   }
 
@@ -97,11 +123,6 @@ fn try_to_promote(
     }
   }
 
-  access.hold_token(edit tx, caller.id)
-  packages = access.lock_own_packages(edit tx, caller, batch.packages())
-
-  // Stable can't change between here and the commit.
-  turn = access.wait_for_turn(edit tx, caller)
   entering = find_in_testing(edit tx, batch)
   current = catalog.stable_entries(edit tx)
   before = catalog.releases_of(edit tx, current)
@@ -116,7 +137,7 @@ fn try_to_promote(
     fail describe(refusal, after, current + entering)
   }
 
-  save(edit tx, turn, packages, entering)
+  save(edit tx, turn, mandate, entering)
   history.find(edit tx, turn.number)
 }
 
@@ -163,17 +184,24 @@ spec fn were_read(releases: [Release], entries: [Entry]) -> Bool {
   }
 }
 
-fn save(edit tx: Tx, turn: Turn, packages: [OwnPackage], entering: [Entry]) {
+fn save(edit tx: Tx, turn: Turn, mandate: Mandate, entering: [Entry]) {
   // The history gets just these versions, and the database then lets no others enter stable.
   claim if succeeds { history.record returned _ }
-  claim before history.record(_, given, ids) {
+  claim before history.record(_, given, ids, _) {
     given.number == turn.number and ids == entering.map(entry => entry.id)
   }
 
-  ids = entering.map(entry => entry.id)
-  history.record(edit tx, turn, ids)
+  // Recording the moves makes any proposal of these versions stale, if it's still open.
+  var proposal_id: Int? = none
+  if mandate is :proposal(proposal, _) {
+    tx.must_change("update {access.proposal_to_promote(turn, proposal)} set state = 'promoted'")
+    proposal_id = proposal.id
+  }
 
-  versions = access.versions_to_promote(turn, packages)
+  ids = entering.map(entry => entry.id)
+  history.record(edit tx, turn, ids, proposal_id)
+
+  versions = access.versions_to_promote(turn, mandate)
   tx.execute("update {versions} set area = 'superseded' where area = 'stable'")
   tx.must_change("update {versions} set area = 'stable' where id = any({ids})")
 }
@@ -186,13 +214,15 @@ data Broken is Json {
   is_cut_short: Bool,
 }
 
-data Refused is Json {
+pub type Refused {
   error: Text,
   code: Text,
   would_break: List<Broken>,
   // The package that the search gave up on. More may break than it had found by then.
   undecided: Text?,
 }
+
+Refused is Json
 
 // It names just the packages that the gate blamed, each with the gate's reasons.
 spec fn reports(refused: Refused, refusal: Refusal, after: [Release]) -> Bool {

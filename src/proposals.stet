@@ -10,9 +10,11 @@ import server/owned
 import server/row
 import server/verbs { Verbs }
 import ./access { Login }
-import ./batches { Batch }
+import ./batches { Batch, Item }
 import ./failures
+import ./history
 import ./names { Name }
+import ./promotions
 import ./versions { Version }
 
 pub fn add_routes(edit router: http.Router<Login>) {
@@ -20,6 +22,7 @@ pub fn add_routes(edit router: http.Router<Login>) {
     group.change("POST /proposals", open)
   })
 
+  router.with(promotions.limits, group => { group.write("POST /proposals/:id/promote", promote) })
   router.change("POST /proposals/:id/approval", approve)
   router.change("DELETE /proposals/:id/approval", withdraw)
   router.change("POST /proposals/:id/cancel", cancel)
@@ -33,11 +36,17 @@ type State = open | promoted | cancelled | stale
 State is Json
 State is Row
 
-data Summary is Json, Row { id: Int, opened_by: Text, state: State, waiting_for: List<Text> }
+data Summary is Json, Row {
+  id: Int,
+  opened_by: Text,
+  state: State,
+  promotion: Int?,
+  waiting_for: List<Text>,
+}
 
 fn summaries() -> sql.Rows<Summary> {
   """
-    select proposal.id, opener.name as opened_by, proposal.state,
+    select proposal.id, opener.name as opened_by, proposal.state, promotion.id as promotion,
       array(
         select account.name from {access.accounts()}
         where proposal.state = 'open' and account.id in (
@@ -49,6 +58,7 @@ fn summaries() -> sql.Rows<Summary> {
         order by account.name collate "C"
       ) as waiting_for
     from {access.proposals()} join {access.accounts()} opener on opener.id = proposal.opened_by
+    left join {access.promotions()} on promotion.proposal_id = proposal.id
     """
 }
 
@@ -95,6 +105,10 @@ fn Proposal.check_open(self) {
 }
 
 fn Proposal.packages(self) -> List<Name> { @versions.map(it => it.package) }
+
+fn Proposal.batch(self) -> Batch {
+  Batch { versions: @versions.map(it => Item { package: it.package, version: it.version }) }
+}
 
 fn show(_: SignedIn<Login>, edit tx: Tx, id: Int) -> Proposal { find(edit tx, id) }
 
@@ -163,4 +177,47 @@ fn cancel(caller: SignedIn<Login>, edit tx: Tx, id: Int) -> Proposal {
   proposal = access.proposal_to_cancel(edit tx, caller, id)
   tx.must_change("update {proposal} set state = 'cancelled'")
   find(edit tx, id)
+}
+
+// ## Promoting
+
+data NotApproved is Json { error: Text, code: Text, waiting_for: List<Text> }
+
+fn Proposal.check_approved(self) {
+  if not @versions.all(it => it.approved_by == it.maintainer) {
+    fail NotApproved {
+      error: "some of this proposal's versions aren't approved",
+      code: "not_approved",
+      waiting_for: @summary.value.waiting_for,
+    }
+  }
+}
+
+fn promote(caller: SignedIn<Login>, request: http.Request, id: Int) -> http.Response {
+  {
+    // These refusals come before `busy`, and needn't wait in the queue.
+    seen = db.snapshot(tx => find_as_member(edit tx, caller, id))
+    seen.check_approved()
+    promotions.run_in_queue(tx => try_to_promote(edit tx, caller, request, id, seen.packages()))
+  } catch NotApproved(refusal) {
+    http.json(409, json.encode(refusal))
+  }
+}
+
+fn try_to_promote(
+  edit tx: Tx,
+  caller: SignedIn<Login>,
+  request: http.Request,
+  id: Int,
+  packages: [Name],
+) -> history.Promotion {
+  access.hold_token(edit tx, caller.id)
+  member = access.lock_as_member(edit tx, caller, packages)
+  turn = access.wait_for_turn(edit tx, caller)
+  locked = access.lock_proposal_and_rivals(edit tx, turn, id)
+
+  // Its maintainers and their approvals can't change between here and the commit.
+  proposal = find(edit tx, id)
+  proposal.check_approved()
+  promotions.move_batch(edit tx, request, turn, :proposal(locked, member), proposal.batch())
 }
