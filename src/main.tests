@@ -425,6 +425,12 @@ test "a library under hard puzzles gets its drop-in upgrades, but not one that b
     expect upload(ann, "lib-dev 3").status() == 201
     expect promote(bob, ["lib-dev 3"]).text_at("code") == "not_yours"
     expect promote(ann, ["lib 1.0.1", "lib-dev 1"]).text_at("code") == "not_in_testing"
+
+    // A proposal that's a drop-in needs no search either.
+    expect upload(ann, "lib 1.0.3").status() == 201
+    id = opened(ann, ["lib 1.0.3", "lib-dev 3"])
+    expect check_proposal(bob, id).status() == 200 and approve(ann, id).status() == 200
+    expect promote_proposal(ann, id).status() == 201
   })
 }
 
@@ -1096,6 +1102,7 @@ const after_trio: Str = "curl 8.0.0, git 2.0.0, ssl 3.0.0"
 test "a proposal is promoted once everyone approves, and the history shows them for good" {
   with_team(team => {
     id = opened(team.ann, trio)
+    expect check_proposal(team.dee, id).body == `{"is_safe":true}`
     for client in [team.ann, team.bob, team.bob] { expect approve(client, id).status() == 200 }
     expect not_approved(promote_proposal(team.ann, id)) == ["cy"] and area("stable") == before_trio
     expect approve(team.cy, id).status() == 200
@@ -1158,6 +1165,7 @@ test "approvals count for just their own proposal, and its promotion makes the o
     expect promote_proposal(team.cy, first).status() == 201
 
     expect proposal(second).text_at("state") == "stale"
+    expect outcome(check_proposal(team.dee, second)) == "409 not_open"
     expect proposal_ids("waiting_for=bob") == [] and proposal_ids("state=stale") == [second]
   })
 }
@@ -1189,6 +1197,67 @@ test "a member whose token is replaced approves again, and approvals outlast a r
     scenarios.kill()
     scenarios.start([])
     expect promote_proposal(team.ann, id).status() == 201
+  })
+}
+
+fn check_proposal(client: TestClient, id: Int) -> Reply { client.get("/proposals/{id}/check") }
+
+test "a check gives the refusal that promoting would, and reserves nothing" {
+  with_team(team => {
+    id = opened(team.ann, ["ssl 3", "curl 8"])
+    refusal = check_proposal(team.dee, id)
+    expect would_break(refusal) == ["git"] and refusal.text_at("would_break.0.maintainer") == "cy"
+    expect approve(team.ann, id).status() == 200
+    approved = approve(team.bob, id)
+    expect approved.text_at("state") == "open" and waiting_for(approved) == []
+    expect promote_proposal(team.ann, id).body == refusal.body
+      and proposal(id).body == approved.body
+
+    expect ship(team.cy, "cy", ["git 1.1"]).status() == 201
+    expect check_proposal(team.dee, id).status() == 200
+    expect area("stable") == "curl 7.0.0, git 1.1.0, ssl 1.0.0"
+
+    expect promote(team.bob, ["wget 1"]).status() == 201
+    expect would_break(promote_proposal(team.ann, id)) == ["wget"]
+    expect check_proposal(team.dee, 9).status() == 404
+    expect check_proposal(anonymous(), id).status() == 401
+  })
+}
+
+test "checks and early refusals don't wait for a promotion" {
+  with_team(team => {
+    id = opened(team.ann, trio)
+    start = Clock.monotonic()
+    statuses = each_while_uncommitted(other_promotion, 4, at => {
+      if at == 0 { return promote(team.bob, ["wget 1"]).status() }
+      reply = match at {
+        1 => check_proposal(team.dee, id)
+        2 => promote_proposal(team.dee, id)
+        else => promote_proposal(team.ann, id)
+      }
+
+      expect Clock.monotonic() - start < 2s
+      reply.status()
+    })
+
+    expect statuses == [201, 200, 403, 409]
+  })
+}
+
+test "a promotion doesn't wait for checks" {
+  with_team(team => {
+    id = opened(team.ann, trio)
+
+    // A check reads this table, and a refusal for a missing version doesn't.
+    start = Clock.monotonic()
+    statuses = each_while_uncommitted("lock table relation", 3, at => {
+      if at < 2 { return check_proposal(team.dee, id).status() }
+      status = promote(team.ann, ["ssl 9"]).status()
+      expect Clock.monotonic() - start < 2s
+      status
+    })
+
+    expect statuses == [200, 200, 404]
   })
 }
 

@@ -22,7 +22,7 @@ const search_budget = 20_000_000
 const max_relations = 1_000_000
 
 // How long a batch may wait behind others.
-const max_wait = 60s
+pub const max_wait = 60s
 
 // What a request needs to wait for its turn, read stable and search it.
 pub const limits = http.Options { time_limit: max_wait + 60s, cpu: 20s, memory: 3 << 30 }
@@ -123,6 +123,22 @@ pub fn move_batch(
     }
   }
 
+  change = read_change(edit tx, batch)
+  ask_gate(request, change)
+  save(edit tx, turn, mandate, change.entering)
+  history.find(edit tx, turn.number)
+}
+
+// Stable as it is, and as it would be with a batch.
+pub type Change {
+  current: List<Entry>,
+  entering: List<Entry>,
+  before: List<Release>,
+  after: List<Release>,
+}
+
+// Fails if one of the versions isn't in testing, or if stable has no room for them.
+pub fn read_change(edit tx: Tx, batch: Batch) -> Change {
   entering = find_in_testing(edit tx, batch)
   current = catalog.stable_entries(edit tx)
   before = catalog.releases_of(edit tx, current)
@@ -132,13 +148,14 @@ pub fn move_batch(
   check_room(catalog.count_relations(edit tx, entering), room)
   after = gate.with_batch(before, catalog.releases_of(edit tx, entering))
   check_room(relation_count(after), room)
+  Change { current, entering, before, after }
+}
 
-  if request.compute(() => gate.refusal(before, after, search_budget)) is some(refusal) {
-    fail describe(refusal, after, current + entering)
-  }
-
-  save(edit tx, turn, mandate, entering)
-  history.find(edit tx, turn.number)
+// Fails with `Refused` unless the gate allows the change.
+pub fn ask_gate(request: http.Request, change: Change) {
+  refusal =
+    request.compute(() => gate.refusal(change.before, change.after, search_budget)) else return
+  fail describe(refusal, change.after, change.current + change.entering)
 }
 
 fn check_room(relations: Int, room: Int) {
@@ -222,7 +239,7 @@ pub type Refused {
   undecided: Text?,
 }
 
-Refused is Json
+pub Refused is Json
 
 // It names just the packages that the gate blamed, each with the gate's reasons.
 spec fn reports(refused: Refused, refusal: Refusal, after: [Release]) -> Bool {

@@ -8,13 +8,14 @@ import server/db { Page, Tx }
 import server/http { Created, SignedIn }
 import server/owned
 import server/row
+import server/slots
 import server/verbs { Verbs }
 import ./access { Login }
 import ./batches { Batch, Item }
 import ./failures
 import ./history
 import ./names { Name }
-import ./promotions
+import ./promotions { Refused }
 import ./versions { Version }
 
 pub fn add_routes(edit router: http.Router<Login>) {
@@ -22,7 +23,11 @@ pub fn add_routes(edit router: http.Router<Login>) {
     group.change("POST /proposals", open)
   })
 
-  router.with(promotions.limits, group => { group.write("POST /proposals/:id/promote", promote) })
+  router.with(promotions.limits, group => {
+    group.write("POST /proposals/:id/promote", promote)
+    group.read("GET /proposals/:id/check", check_safety)
+  })
+
   router.change("POST /proposals/:id/approval", approve)
   router.change("DELETE /proposals/:id/approval", withdraw)
   router.change("POST /proposals/:id/cancel", cancel)
@@ -220,4 +225,29 @@ fn try_to_promote(
   proposal = find(edit tx, id)
   proposal.check_approved()
   promotions.move_batch(edit tx, request, turn, :proposal(locked, member), proposal.batch())
+}
+
+// ## Checking
+
+data Safe is Json { is_safe: Bool }
+
+// A check takes no lock, and has a queue of its own, so that promotions don't wait for it. It needs
+// as much memory as they do, so only one runs at a time.
+fn check_safety(_: SignedIn<Login>, request: http.Request, id: Int) -> http.Response {
+  // These refusals come before `busy`.
+  db.snapshot(tx => find(edit tx, id)).check_open()
+
+  slots.run_when_free("checks", () => 1, promotions.max_wait, () => {
+    change = db.snapshot(tx => {
+      proposal = find(edit tx, id)
+      proposal.check_open()
+      promotions.read_change(edit tx, proposal.batch())
+    })
+
+    promotions.ask_gate(request, change) catch Refused(refused) {
+      return http.json(409, json.encode(refused))
+    }
+
+    http.json(200, json.encode(Safe { is_safe: true }))
+  }) else fail error.unavailable("too many checks are waiting", code: "busy")
 }
