@@ -261,5 +261,70 @@ pub Migrations is db.Schema {
       "link_promotion_to_proposal",
       "alter table promotion add column proposal_id bigint unique references proposal",
     ),
+    db_rules.on_delete("proposed_version_is_never_deleted", "proposed_version", "false"),
+    db_rules.on_update(
+      "proposal_keeps_its_versions",
+      "proposed_version",
+      "new.proposal_id = old.proposal_id and new.version_id = old.version_id",
+    ),
+
+    // Like `check_new_relations`, these check a whole statement at once. An open proposal's row has
+    // only been written once.
+    db.step(
+      "check_proposed_versions",
+      """
+        create function check_new_proposed() returns trigger language plpgsql as $$ begin
+          if exists (
+            select 1 from (select distinct proposal_id from added) touched where not coalesce(
+              (select state = 'open' and xmin = pg_current_xact_id()::xid
+                from proposal where id = touched.proposal_id), false))
+          then raise 'a version is only proposed with its proposal' using errcode = 'RG004';
+          end if;
+          return null;
+        end $$;
+        create trigger check_new_proposed after insert on proposed_version referencing new table as added
+          for each statement execute function check_new_proposed();
+        create function check_approvals() returns trigger language plpgsql as $$ begin
+          if exists (
+            select 1 from (select distinct proposal_id from changed) touched
+            where (select state from proposal where id = touched.proposal_id for no key update) <> 'open')
+          then raise 'only an open proposal''s approvals change' using errcode = 'RG005';
+          end if;
+          return null;
+        end $$;
+        create trigger check_approvals after update on proposed_version referencing new table as changed
+          for each statement execute function check_approvals()
+        """,
+    ),
+    db.step(
+      "check_proposal_moves",
+      """
+        create function check_proposal_moves() returns trigger language plpgsql as $$
+        declare
+          made promotion;
+        begin
+          for made in
+            select * from promotion
+            where id = any(array(select distinct promotion_id from added)) and proposal_id is not null
+          loop
+            if (select state from proposal where id = made.proposal_id) <> 'promoted'
+              or array(select version_id from promotion_move where promotion_id = made.id order by 1)
+                <> array(select version_id from proposed_version where proposal_id = made.proposal_id order by 1)
+            then raise 'a proposal moves whole, and is then promoted' using errcode = 'RG006';
+            end if;
+            if exists (
+              select 1 from proposed_version
+              where proposal_id = made.proposal_id and approved_by is distinct from (
+                select maintainer_id from package
+                where id = (select package_id from version where id = proposed_version.version_id)))
+            then raise 'a proposal only moves once its maintainers have approved it' using errcode = 'RG007';
+            end if;
+          end loop;
+          return null;
+        end $$;
+        create trigger check_proposal_moves after insert on promotion_move referencing new table as added
+          for each statement execute function check_proposal_moves()
+        """,
+    ),
   ]
 }

@@ -1261,6 +1261,66 @@ test "a promotion doesn't wait for checks" {
   })
 }
 
+const version_is_proposed_with_its_proposal: Str = "RG004"
+const closed_proposal_keeps_its_approvals: Str = "RG005"
+const proposal_moves_whole: Str = "RG006"
+const proposal_moves_once_approved: Str = "RG007"
+
+test "the database itself refuses to rewrite a proposal, or its approvers in the history" {
+  with_team(team => {
+    expect promote_proposal(team.ann, approved_trio(team)).status() == 201
+    expect opened(team.bob, ["wget 1"]) == 2
+
+    expect_to_break("proposal_only_closes", "update proposal set state = 'open' where id = 1")
+    expect_to_break("proposal_only_closes", "update proposal set state = 'stale' where id = 1")
+    expect_to_break("proposal_only_closes", "update proposal set opened_by = 1 where id = 2")
+    expect_to_break("promotion_never_changes", "update promotion set proposal_id = null")
+    expect_to_break("proposed_version_is_never_deleted", "delete from proposed_version")
+    expect_to_break(
+      "proposal_is_never_deleted",
+      """
+        with gone as (delete from proposal where id = 2 returning *)
+        insert into proposal (id, opened_by) select id, 1 from gone
+        """,
+    )
+    expect_to_break(
+      "proposal_keeps_its_versions",
+      "update proposed_version set version_id = 1 where proposal_id = 2",
+    )
+    expect_to_break(
+      closed_proposal_keeps_its_approvals,
+      "update proposed_version set approved_by = 1 where proposal_id = 1",
+    )
+    for id in [1, 2] {
+      expect_to_break(
+        version_is_proposed_with_its_proposal,
+        "insert into proposed_version (proposal_id, version_id) values ({id}, 1)",
+      )
+    }
+  })
+}
+
+// A promotion of wget 1 that says it's of that proposal, and leaves the proposal in that state.
+fn promoting_wget(id: Int, state: Str) -> Sql {
+  """
+    with closed as (update proposal set state = {state} where id = {id}),
+      made as (insert into promotion (id, promoted_by, promoted_at, proposal_id) values (4, 1, now(), {id})),
+      moved as (insert into promotion_move (promotion_id, version_id) values (4, 5))
+    update version set area = 'stable' where id = 5
+    """
+}
+
+test "the database itself refuses a proposal that's moved in part, or without approval" {
+  with_team(team => {
+    (both, alone) = (opened(team.bob, ["curl 8", "wget 1"]), opened(team.bob, ["wget 1"]))
+    expect approve(team.bob, both).status() == 200
+    expect_to_break(proposal_moves_whole, promoting_wget(both, "promoted"))
+    expect_to_break(proposal_moves_once_approved, promoting_wget(alone, "promoted"))
+    expect approve(team.bob, alone).status() == 200
+    expect_to_break(proposal_moves_whole, promoting_wget(alone, "cancelled"))
+  })
+}
+
 // ## The whole server
 
 test "over many random batches, stable changes just as the model says" {
