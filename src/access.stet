@@ -162,6 +162,13 @@ pub check Member { pub readonly account_id: Int, packages: List<Ownership> }
 
 // Fails with 403 if the caller maintains none of the packages.
 pub fn lock_as_member(edit tx: Tx, caller: SignedIn<Login>, names: [Name]) -> Member {
+  claim if succeeds {
+    result.account_id == caller.id.account_id
+      and any Tx.all<Ownership>(_, _) returned locked {
+        any package in locked { package.maintainer_id == caller.id.account_id }
+      }
+  }
+
   rows = lock_packages(edit tx, names)
   check_member(caller, rows.map(row => row.maintainer_id))
   Member { account_id: caller.id.account_id, packages: rows }

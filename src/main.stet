@@ -66,6 +66,11 @@ claim before access.wait_for_turn(_, caller) inside db.transaction_no_retry {
   any access.hold_token(_, login) returned _ { identical(login, caller.id) }
 }
 
+// Approvals are changed in the transaction that has locked the proposal and its packages.
+claim before access.own_approvals(_, _) inside db.change {
+  access.lock_as_member returned _ and access.lock_open_proposal returned _
+}
+
 // The lock is taken in the transaction that reads stable and saves the batch.
 claim before promotions.save(_, _, _, _) inside db.transaction_no_retry {
   access.wait_for_turn returned _ and catalog.stable_entries returned _

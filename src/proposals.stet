@@ -188,7 +188,23 @@ fn cancel(caller: SignedIn<Login>, edit tx: Tx, id: Int) -> Proposal {
 
 data NotApproved is Json { error: Text, code: Text, waiting_for: List<Text> }
 
+spec fn Proposal.is_approved(self) -> Bool {
+  every proposed in @versions {
+    proposed.approved_by is some(name) and name == proposed.maintainer
+  }
+}
+
+// The batch has each of the proposal's versions, and no other.
+spec fn Proposal.is_of(self, batch: Batch) -> Bool {
+  batch.versions.size == @versions.size and every at, proposed in @versions {
+    batch.versions[at].package == proposed.package
+      and batch.versions[at].version == proposed.version
+  }
+}
+
 fn Proposal.check_approved(self) {
+  claim succeeds == @is_approved()
+
   if not @versions.all(it => it.approved_by == it.maintainer) {
     fail NotApproved {
       error: "some of this proposal's versions aren't approved",
@@ -199,6 +215,18 @@ fn Proposal.check_approved(self) {
 }
 
 fn promote(caller: SignedIn<Login>, request: http.Request, id: Int) -> http.Response {
+  // The packages that are locked are this proposal's.
+  claim before try_to_promote(_, by, _, asked, packages) {
+    by.id.account_id == caller.id.account_id
+      and asked == id
+      and any find(_, found) returned seen { found == id and packages == seen.packages() }
+  }
+
+  // A proposal is only reported as promoted once it's committed.
+  claim if succeeds and result.status != 409 {
+    db.transaction_no_retry returned _ and promotions.move_batch returned _
+  }
+
   {
     // These refusals come before `busy`, and needn't wait in the queue.
     seen = db.snapshot(tx => find_as_member(edit tx, caller, id))
@@ -216,6 +244,26 @@ fn try_to_promote(
   id: Int,
   packages: [Name],
 ) -> history.Promotion {
+  // Approvals, the batch and stable are read only once they're locked.
+  claim before find(_, _) {
+    (any access.lock_as_member(_, _, names) returned _ { names == packages })
+      and any access.lock_proposal_and_rivals(_, _, asked) returned _ { asked == id }
+  }
+
+  claim before promotions.read_change(_, _) { access.wait_for_turn returned _ }
+
+  // What moves is just this proposal's batch, and each version's maintainer has approved it.
+  claim before promotions.move_batch(_, _, turn, mandate, batch) {
+    (any access.wait_for_turn(_, _) returned given { given.number == turn.number })
+      and (mandate is :proposal(locked, _) and locked.id == id)
+      and any find(_, asked) returned proposal {
+        asked == id and proposal.is_approved() and proposal.is_of(batch)
+      }
+  }
+
+  claim promotions.move_batch.calls.size <= 1
+  claim if succeeds { promotions.move_batch returned _ }
+
   access.hold_token(edit tx, caller.id)
   member = access.lock_as_member(edit tx, caller, packages)
   turn = access.wait_for_turn(edit tx, caller)
@@ -234,6 +282,20 @@ data Safe is Json { is_safe: Bool }
 // A check takes no lock, and has a queue of its own, so that promotions don't wait for it. It needs
 // as much memory as they do, so only one runs at a time.
 fn check_safety(_: SignedIn<Login>, request: http.Request, id: Int) -> http.Response {
+  claim access.wait_for_turn never called and access.lock_as_member never called
+
+  // It only says that a proposal is safe if the gate, asked as a promotion asks it, allowed that
+  // batch.
+  claim before promotions.read_change(_, batch) {
+    any find(_, asked) returned proposal { asked == id and proposal.is_of(batch) }
+  }
+
+  claim before promotions.ask_gate(_, change) {
+    any promotions.read_change(_, _) returned found { identical(found, change) }
+  }
+
+  claim if succeeds and result.status != 409 { promotions.ask_gate returned _ }
+
   // These refusals come before `busy`.
   db.snapshot(tx => find(edit tx, id)).check_open()
 
