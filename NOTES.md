@@ -38,6 +38,8 @@
 - A package's uploads, promotions and handovers take turns, so a handover only waits for the ones
   that came before it. Opening, approving, withdrawing from and promoting a proposal take a turn on
   each of its packages.
+- While a proposal's promotion is being judged, whatever would change its approvals or its state waits
+  for it. So does a change to an open proposal that shares one of its versions.
 - Everyone who is signed in can read the whole repository.
 - Replacing a token is how to revoke one. It waits for that token's writes that are under way, and
   the rest get 401.

@@ -3,6 +3,7 @@
 An HTTP service on Postgres for a software repository with two areas. Maintainers upload to
 *testing*, and promote batches of their own packages to *stable*. A batch moves whole, and only if
 every stable package can still be installed afterward. A refusal says what would break and why.
+Maintainers whose upgrades need each other promote them together, by a *proposal*.
 
 ## Running it
 
@@ -54,6 +55,12 @@ The last call gets 409:
 | `PUT /packages/:name` | Administrator | Creates a package, or hands it to another maintainer |
 | `POST /packages/:name/versions` | Its maintainer | Uploads a version to testing |
 | `POST /promotions` | Their maintainer | Promotes a batch |
+| `POST /proposals` | Member | Opens a proposal. It takes the same body as a promotion |
+| `POST`, `DELETE /proposals/:id/approval` | Member | Approves the caller's versions in it, or withdraws that |
+| `POST /proposals/:id/promote` | Member | Promotes it, once every version is approved |
+| `POST /proposals/:id/cancel` | Its opener, or an administrator | Cancels it |
+| `GET /proposals/:id/check` | Signed in | `{"is_safe": true}`, or the refusal that promoting would get if it were approved |
+| `GET /proposals?state=&waiting_for=`, `/proposals/:id` | Signed in | Proposals, and whom each waits for |
 | `GET /packages`, `/packages/:name` | Signed in | Packages and their maintainers |
 | `GET /versions?area=&package=` | Signed in | What's in `testing` or `stable`, or is `superseded` |
 | `GET /packages/:name/versions/:version` | Signed in | A version's requirements, conflicts and virtual names |
@@ -61,7 +68,7 @@ The last call gets 409:
 | `GET /promotions?package=`, `/promotions/:id` | Signed in | The history |
 | `GET /healthz` | Anyone | Whether the server is up |
 
-The three lists take `limit`, and `after` with the last page's `next`.
+The four lists take `limit`, and `after` with the last page's `next`.
 
 A version is one to three numbers, compared from the left, and `2` is `2.0.0`. A `range` may have
 any of `at_least`, `above`, `at_most` and `below`. Stable holds one version of each package.
@@ -82,8 +89,37 @@ machine, and a batch of 28,000 takes up to ten. Promotions run one at a time.
 
 Stable holds up to a million requirements, conflicts and virtual names in all. When it's that full, a
 promotion or a list of dependents takes a few seconds and up to 1 GiB of memory, and a batch that
-replaces everything takes up to 2 GiB. Each copy of the server runs one promotion and two such lists
-at once.
+replaces everything takes up to 2 GiB. A check of a proposal takes as much. Each copy of the server
+runs one promotion, one check and two such lists at once.
+
+## Proposals
+
+A proposal is a batch that may hold several maintainers' packages. A *member* is anyone who now
+maintains one of them. A member opens it, each member approves it, and any member then promotes it.
+It needn't be safe when it's opened, and a check shows who else has to join.
+
+```json
+{"id": 1, "opened_by": "ann", "state": "open", "waiting_for": ["bob"],
+ "versions": [{"package": "curl", "version": "8.0.0", "maintainer": "bob"},
+   {"package": "ssl", "version": "3.0.0", "maintainer": "ann", "approved_by": "ann"}]}
+```
+
+An approval covers the versions whose packages the caller maintains at that moment, in that proposal
+alone. While the proposal is open, it ends if the package is handed to someone else, even if it's then
+handed back, or if the approver's token is replaced. **Changing `ADMIN_TOKEN` doesn't end `admin`'s
+approvals.** If that token was stolen, withdraw them, or cancel those proposals.
+
+Refusals come in this order: 404, 403 `not_yours`, 409 `not_open`, and then the rest. Promoting gets 409
+`not_approved`, with `waiting_for`, until every version is approved. It's then judged like any batch,
+and a refusal leaves the proposal as it was. The promotion shows its `proposal`, and each version's
+`approved_by`. A check saves and reserves nothing, and gets 503 `busy` after a minute behind other checks.
+
+A proposal is `open` until it's `promoted`, when it shows its `promotion`, or `cancelled`, or `stale`
+because another promotion took one of its versions out of testing. It then keeps its state and its
+approvals for good, and waits for nobody.
+
+With 10,000 versions, promoting one takes about two seconds, and any other call one or less. With
+28,000, which is all that fit in a request, that's six seconds and two.
 
 ## Drop-ins, and batches that can't be decided
 
@@ -142,7 +178,13 @@ out a panic, which fails the request. They assume Stet's own libraries' claims.
   gate's packages and reasons.
 - No token that's stored in the database signs in as `admin`, taken to be the account whose id is 1.
 - Each write first asks, in its own transaction, whether the caller's token has been replaced.
-- An upload or a promotion is only saved if each package's row names the caller as its maintainer.
+- An upload or a direct promotion is only saved if each package's row names the caller as its
+  maintainer.
+- A proposal is only promoted if each version's row names its maintainer as its approver. Those rows
+  are read after asking for the locks on the proposal and its packages, one of which names the caller
+  as its maintainer. The batch that goes to the gate is just those versions.
+- A check only answers that a proposal is safe if the step that a promotion takes to ask the gate
+  passed, for just the proposal's versions. It never asks for the promotion lock, and writes nothing.
 - An upload's rows have just the requirements, conflicts and virtual names that were sent, and a
   release that's put together from rows has just those in its rows.
 - A list of dependents has every stable package that depends on the one asked about, however
@@ -158,6 +200,12 @@ out a panic, which fails the request. They assume Stet's own libraries' claims.
 - A version can't be deleted, and nothing else about it can change, including its package's name.
   Its requirements, conflicts and virtual names can't be changed, deleted or added to later.
 - A promotion and its lines can't be changed, deleted or added to later.
+- A proposal's versions and its opener never change, and it's never deleted. Once it isn't open, nor do
+  its state and its approvals, which are the ones that the history shows.
+- A proposal has at most one promotion. That can't move some of its versions without the rest, or any
+  other, or one that its maintainer hasn't approved.
+- A handover or a new token ends approvals, and a promotion makes other proposals stale. The database
+  does these itself, so they also happen under a copy of the server that's older than proposals.
 
 The database doesn't check installability, so a promotion that's written by hand skips the gate. It
 also has to take its id from `promotion_counter`, or the server's promotions fail once they reach
@@ -170,6 +218,11 @@ so restore a whole dump into an empty database.
   that tries every subset.
 - That the lock works: a batch moves whole under crashes and lost connections, and racing batches
   can't break stable, on one copy of the server or on two.
+- Who may approve, withdraw and cancel, which versions an approval covers, whom a proposal waits for,
+  and the order of refusals.
+- That a proposal's promotion and a withdrawal, handover, new token, cancellation or other promotion
+  are answered as if one had come first, on one copy of the server or on two.
+- That a check gives the refusal that promoting would, and that promotions don't queue behind it.
 - That the search decides the batches of a repository that's shaped like a distribution. It does give
   up on some that are safe, as described above.
 - That the gate's other work is in proportion to the size of stable.
