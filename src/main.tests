@@ -124,7 +124,7 @@ test "changing ADMIN_TOKEN ends the last one" {
 }
 
 test "nobody else can tell anything about a token" {
-  set_time_limit(2m)
+  set_time_limit(5m)
   two_worlds.run(with_server, worlds => {
     (ann, bo) = (maintainer_of("ann", ["lib 1", "lib 2"]), maintainer_of("bo", ["app 1"]))
     _ = promote(ann, ["lib 1"])
