@@ -1,17 +1,26 @@
 # Notes
 
+## Open questions
+- **Should a version that others need be retirable?** The ticket for retiring doesn't list a refusal for
+  that, but SPEC.md and rule 1 say that stable stays installable. So the gate judges a retirement, and
+  can refuse it with 409 `would_break` or `undecided`. A harmful version that others need can still be
+  covered with an empty one at once, and that retired when they've let go of it.
+
 ## What must always hold
-1. After every promotion, drop-in or not, each stable package can be installed from stable.
-2. A batch moves whole or stays put, even if the server dies partway.
-3. Two batches that are each safe alone never break stable together.
+1. After every promotion, drop-in or not, and every retirement, each stable package can be installed
+   from stable.
+2. A batch moves whole or stays put, even if the server dies partway. So does a retirement.
+3. Two batches or retirements that are each safe alone never break stable together.
 4. Only a package's maintainer uploads it, and only an administrator assigns it. A version reaches
    stable only if its maintainer at that moment promotes it directly, or has approved exactly that batch.
+   Only a package's maintainer at that moment retires its version.
 5. A refusal names what would break and why, and never blames a package that could be installed.
    A safe batch is only refused if the search runs out of budget, or stable has no room for it.
+   A safe retirement is only refused if the search for its dependents runs out of budget.
    A drop-in, as README.md defines it, is never refused as undecided.
 6. The list of a package's dependents leaves none out, however indirect, and has nothing else.
-7. An uploaded version never changes and is never deleted. The history accounts for everything in
-   stable, shows who approved each version of a proposal, and is never rewritten.
+7. An uploaded version never changes and is never deleted. Replaying the history in order gives exactly
+   what's in stable. It shows who approved each version of a proposal, and is never rewritten.
 8. A token is shown once, to the administrator who made it, and isn't stored.
 9. Once a token's replacement has been answered, nothing that the old token sent is saved.
 10. Stable never grows too large for a promotion to read, since it could then never be made smaller.
@@ -35,9 +44,9 @@
   `approved_by`.
 - There are no quotas, in stable, in testing or on proposals. An administrator deals with a maintainer who fills
   stable by handing their packages over.
-- A package's uploads, promotions and handovers take turns, so a handover only waits for the ones
-  that came before it. Opening, approving, withdrawing from and promoting a proposal take a turn on
-  each of its packages.
+- A package's uploads, promotions, retirements and handovers take turns, so a handover only waits for
+  the ones that came before it. Opening, approving, withdrawing from and promoting a proposal take a
+  turn on each of its packages.
 - While a proposal's promotion is being judged, whatever would change its approvals or its state waits
   for it. So does a change to an open proposal that shares one of its versions.
 - Everyone who is signed in can read the whole repository.
@@ -45,9 +54,13 @@
   the rest get 401.
 - Names are 1 to 100 of a-z, 0-9, `+`, `-`, `.`, `_` and single spaces, and start with a letter or digit.
 - Testing accepts any version, even one that can't be installed or whose range holds no version.
-- A version that's lower than the stable one may be promoted. A superseded one can't come back, so to
-  roll back, upload it again under a new number.
-- Nothing is ever removed from stable, except by being replaced.
+- A version that's lower than the stable one may be promoted. A superseded or retired one can't come
+  back, so to roll back, upload it again under a new number.
+- A version only leaves stable by being replaced or retired.
+- Versions are retired one at a time, dependents first. Of packages that need each other, one first has
+  to be replaced with a version that doesn't.
+- A retirement waits in the promotions' queue, so it may get `busy` in place of any other refusal. A
+  path whose name or version can't be read gets a plain 404, as on the other routes.
 - A package never conflicts with itself, even in deciding what's a drop-in, and may meet its own
   requirement.
 - A provided name meets any requirement on that name, whatever the range, even if a real package has
@@ -57,7 +70,7 @@
   its own dependent, and one with no stable version has none.
 - A refusal's explanations share 10,000 sentences, with at least three each. One that's longer is
   marked `is_cut_short`. If the search gave up, `undecided` names where, and more may break than is listed.
-- Refused batches aren't in the history. A batch that's sent again after it went through gets 409
-  `not_in_testing`. The `idempotency-key` header is ignored.
+- Refused batches and retirements aren't in the history. A batch that's sent again after it went through
+  gets 409 `not_in_testing`. The `idempotency-key` header is ignored.
 - A proposal that's sent twice is opened twice.
 - A batch or a new proposal may be up to 1 MiB, and any other request 64 KiB.
