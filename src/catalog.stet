@@ -8,8 +8,9 @@ import ./names { Name }
 import ./releases { Relation, Release }
 import ./versions { Range, Version }
 
-// A version only moves forward through these. It's superseded when another takes its place.
-pub type Area = testing | stable | superseded
+// A version only moves forward through these. It leaves stable for good, as superseded if another
+// takes its place, or as retired if nothing does.
+pub type Area = testing | stable | superseded | retired
 pub Area is Json
 pub Area is Row
 

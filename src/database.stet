@@ -326,5 +326,62 @@ pub Migrations is db.Schema {
           for each statement execute function check_proposal_moves()
         """,
     ),
+
+    // A retirement is an entry in the history that names a version, and has no moves. An older
+    // build would show it as an empty promotion, and a mirror would miss it for good.
+    db.step(
+      "add_retirements",
+      "alter table promotion add column retired_id bigint unique references version",
+    ).block_rollback(),
+    db_rules.on_insert(
+      "retirement_has_no_proposal",
+      "promotion",
+      "new.retired_id is null or new.proposal_id is null",
+    ),
+    db.step(
+      "check_retirement_moves",
+      """
+        create function check_retirement_moves() returns trigger language plpgsql as $$ begin
+          if exists (
+            select 1 from promotion
+            where id = any(array(select distinct promotion_id from added)) and retired_id is not null)
+          then raise 'a retirement puts nothing in stable' using errcode = 'RG008';
+          end if;
+          return null;
+        end $$;
+        create trigger check_retirement_moves after insert on promotion_move referencing new table as added
+          for each statement execute function check_retirement_moves()
+        """,
+    ),
+    db.step(
+      "add_retired_area",
+      """
+        alter table version drop constraint version_area_check, add constraint version_area_check
+          check (area in ('testing', 'stable', 'superseded', 'retired')) not valid
+        """,
+    ),
+    db.step("validate_area", "alter table version validate constraint version_area_check"),
+
+    // Each of these is added before the rule that it replaces is dropped, so one always applies.
+    db_rules.always(
+      "history_accounts_for_area_2",
+      "version",
+      """
+        (area <> 'testing') = exists (select 1 from promotion_move where version_id = version.id)
+        and (area = 'superseded') = exists (select 1 from promotion_move where replaced_id = version.id)
+        and (area = 'retired') = exists (select 1 from promotion where retired_id = version.id)
+        """,
+    ),
+    db_rules.drop("history_accounts_for_area"),
+    db_rules.on_update(
+      "version_only_moves_forward_2",
+      "version",
+      """
+        new.package_id = old.package_id and new.number = old.number
+        and (old.area = 'testing' and new.area = 'stable'
+          or old.area = 'stable' and new.area in ('superseded', 'retired'))
+        """,
+    ),
+    db_rules.drop("version_only_moves_forward"),
   ]
 }

@@ -1,5 +1,5 @@
 // The record of promotions: who moved which versions to stable, when, in place of what, and on
-// whose approval.
+// whose approval. A retirement is an entry in it too.
 import error
 import format
 import json { Json }
@@ -33,12 +33,23 @@ pub fn record(edit tx: Tx, turn: Turn, version_ids: [Int], proposal_id: Int?) {
     """)
 }
 
-data Summary is Json, Row { id: Int, promoted_by: Text, promoted_at: Moment, proposal: Int? }
+data Retired is Json { package: Text, version: Version }
+
+data Summary is Json, Row {
+  id: Int,
+  promoted_by: Text,
+  promoted_at: Moment,
+  proposal: Int?,
+  retired: json.AsText<Retired>?,
+}
 
 fn summaries() -> sql.Rows<Summary> {
   """
     select promotion.id, account.name as promoted_by, promotion.promoted_at,
-      promotion.proposal_id as proposal
+      promotion.proposal_id as proposal,
+      (select json_build_object('package', package.name, 'version', version.number)
+        from {access.versions()} join {access.packages()} on package.id = version.package_id
+        where version.id = promotion.retired_id) as retired
     from {access.promotions()} join {access.accounts()} on account.id = promotion.promoted_by
     """
 }
@@ -82,6 +93,11 @@ fn list(
       id in (
         select promotion_move.promotion_id from {access.moves()}
         join {access.versions()} on version.id = promotion_move.version_id
+        join {access.packages()} on package.id = version.package_id
+        where package.name = {name}
+        union all
+        select promotion.id from {access.promotions()}
+        join {access.versions()} on version.id = promotion.retired_id
         join {access.packages()} on package.id = version.package_id
         where package.name = {name})
       """)

@@ -715,7 +715,7 @@ test "nothing is deleted from the versions or the history" {
   with_history(() => {
     expect_to_break("relation_is_never_deleted", "delete from relation")
     expect_to_break("version_is_never_deleted", "delete from version where id = 5")
-    expect_to_break("history_accounts_for_area", "delete from promotion_move")
+    expect_to_break("move_is_never_deleted", "delete from promotion_move")
 
     // Each of these leaves nothing behind for `history_accounts_for_area` to object to.
     expect_to_break(
@@ -805,6 +805,86 @@ test "a move can't join an earlier promotion, or push another package out of sta
         moved as (insert into promotion_move (promotion_id, version_id, replaced_id) values (3, 5, 3))
       update version set area = case id when 5 then 'stable' else 'superseded' end where id in (3, 5)
       """)
+  })
+}
+
+const retirement_moves_nothing: Str = "RG008"
+
+// Entry 3 of the history, as the retirement of one version, with another put in that area.
+fn retiring(recorded: Int, moved: Int, area_name: Str = "retired") -> Sql {
+  """
+    with made as (
+      insert into promotion (id, promoted_by, promoted_at, retired_id) values (3, 1, now(), {recorded}))
+    update version set area = {area_name} where id = {moved}
+    """
+}
+
+test "a version is only retired from stable, by an entry in the history that does nothing else" {
+  with_history(() => {
+    expect_to_break("history_accounts_for_area", "update version set area = 'retired' where id = 3")
+    expect_to_break("history_accounts_for_area", retiring(3, 2))
+    expect_to_break("history_accounts_for_area", retiring(3, 3, "superseded"))
+    expect_to_break(
+      "history_accounts_for_area",
+      "insert into promotion (id, promoted_by, promoted_at, retired_id) values (3, 1, now(), 3)",
+    )
+
+    // One is superseded, and one is in testing.
+    for id in [1, 5] {
+      expect_to_break("history_accounts_for_area", retiring(id, id))
+    }
+
+    // The history would account for this one, but it skips stable.
+    expect_to_break(
+      "version_only_moves_forward",
+      """
+        with made as (
+            insert into promotion (id, promoted_by, promoted_at, retired_id)
+            values (3, 1, now(), null), (4, 1, now(), 5)),
+          moved as (insert into promotion_move (promotion_id, version_id) values (3, 5))
+        update version set area = 'retired' where id = 5
+        """,
+    )
+
+    expect_to_break(retirement_moves_nothing, """
+      with made as (
+          insert into promotion (id, promoted_by, promoted_at, retired_id) values (3, 1, now(), 3)),
+        moved as (insert into promotion_move (promotion_id, version_id) values (3, 5))
+      update version set area = case id when 5 then 'stable' else 'retired' end where id in (3, 5)
+      """)
+    expect_to_break(
+      "retirement_has_no_proposal",
+      """
+        with proposed as (insert into proposal (id, opened_by) values (1, 1)),
+          made as (
+            insert into promotion (id, promoted_by, promoted_at, retired_id, proposal_id)
+            values (3, 1, now(), 3, 1))
+        update version set area = 'retired' where id = 3
+        """,
+    )
+  })
+}
+
+test "a retirement shows in the history, and can't be undone" {
+  with_history(() => {
+    with db.Pool = db.new_pool(), db.Db = test_db.of_scene() {
+      expect db.execute(db.unchecked(retiring(3, 3))) == 1
+    }
+
+    expect_to_break("history_accounts_for_area", "update version set area = 'stable' where id = 3")
+    expect_to_break(
+      "promotion_never_changes",
+      "update promotion set retired_id = null where id = 3",
+    )
+
+    loner = `{"package":"loner","version":"1.0.0"}`
+    expect area("retired") == "loner 1.0.0"
+    expect admin().get("/promotions/3").json_at("retired") == loner
+    expect admin().get("/promotions").json_at("items.2.retired") == loner
+    expect admin().get("/promotions?package=loner").json_at("items.1.retired") == loner
+    for path in ["/promotions/1", "/promotions?package=lib"] {
+      expect not admin().get(path).body.contains("retired")
+    }
   })
 }
 
