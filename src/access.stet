@@ -204,15 +204,16 @@ pub fn uploaded_relations(package: OwnPackage) -> sql.Writable<Relations, sql.Ev
     """)
 }
 
-// Its one row counts the promotions, and is the lock on stable.
+// Its one row counts the promotions and retirements, and is the lock on stable.
 type Counter {}
 Counter is tables.Shared { name = "promotion_counter" }
 
-// The sole right to change stable, until the transaction ends. `number` is the promotion's.
+// The sole right to change stable, until the transaction ends. `number` is the id that the
+// change gets in the history.
 pub check Turn { pub readonly number: Int, pub readonly account_id: Int }
 
-// Waits for any other promotion to end, on every copy of the server. Statements that come after
-// this see what that one did.
+// Waits for any other promotion or retirement to end, on every copy of the server. Statements that
+// come after this see what that one did.
 pub fn wait_for_turn(edit tx: Tx, caller: SignedIn<Login>) -> Turn {
   number = tx.execute_one<Int>("update {Counter.rows()} set latest = latest + 1 returning latest")
   Turn { number: row.required(number), account_id: caller.id.account_id }
@@ -228,6 +229,10 @@ pub fn versions_to_promote(_: Turn, mandate: Mandate) -> sql.Writable<Versions, 
   }
 
   Versions.rows().where("package_id = any({package_ids})")
+}
+
+pub fn version_to_retire(_: Turn, package: OwnPackage) -> sql.Writable<Versions, sql.Everyone> {
+  Versions.rows().where("package_id = {package.id}")
 }
 
 pub type Promotions {}

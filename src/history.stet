@@ -33,6 +33,13 @@ pub fn record(edit tx: Tx, turn: Turn, version_ids: [Int], proposal_id: Int?) {
     """)
 }
 
+pub fn record_retirement(edit tx: Tx, turn: Turn, version_id: Int) {
+  tx.execute("""
+    insert into {access.new_promotion(turn)} (id, promoted_by, promoted_at, retired_id)
+    values ({turn.number}, {turn.account_id}, {Clock.now()}, {version_id})
+    """)
+}
+
 data Retired is Json { package: Text, version: Version }
 
 data Summary is Json, Row {

@@ -19,6 +19,7 @@ import ./impact
 import ./packages
 import ./promotions
 import ./proposals
+import ./retirements
 import ./uploads
 
 // These are the only writers, so a new route can't get round what's claimed of them.
@@ -31,6 +32,7 @@ claim never uses Db.write except [
   proposals.open,
   proposals.set_approver,
   proposals.cancel,
+  retirements.save,
   access.wait_for_turn,
   access.hold_token,
   access.take_token,
@@ -77,13 +79,14 @@ claim before promotions.save(_, _, _, _) inside db.transaction_no_retry {
 }
 
 fn add_routes(edit router: http.Router<Login>) {
-  // A repeated upload or promotion is refused, so a client may simply send one again.
+  // A repeated upload, promotion or retirement is refused, so a client may simply send one again.
   router.ignore_idempotency_keys()
   accounts.add_routes(edit router)
   packages.add_routes(edit router)
   uploads.add_routes(edit router)
   promotions.add_routes(edit router)
   proposals.add_routes(edit router)
+  retirements.add_routes(edit router)
   history.add_routes(edit router)
   impact.add_routes(edit router)
   router.health("/healthz", () => true)

@@ -1525,6 +1525,176 @@ test "a proposal moves whole or not at all, whatever fails" {
   })
 }
 
+// ## Retirements
+
+// `item` is a name and a version, as in "lib 2".
+fn retire(client: TestClient, item: Str) -> Reply {
+  client.post("/packages/{item.replace(" ", "/versions/")}/retire", "")
+}
+
+// Ann's ssl 1 is needed by Bob's curl 7 and wget 1. Cy's game has nothing to do with them.
+fn with_game(scene: fn(Team)) {
+  with_server(() => {
+    old_ssl = "requires ssl >=1 <2"
+    ann = maintainer_of("ann", ["ssl 1", "ssl 3"])
+    bob = maintainer_of("bob", [
+      "curl 7, {old_ssl}",
+      "curl 8, requires ssl >=3",
+      "wget 1, {old_ssl}",
+    ])
+    cy = maintainer_of("cy", ["game 1", "game 2"])
+    for (client, item) in [(ann, "ssl 1"), (bob, "curl 7"), (bob, "wget 1"), (cy, "game 1")] {
+      expect promote(client, [item]).status() == 201
+    }
+
+    scene(Team { ann, bob, cy, dee: add_maintainer("dee") })
+  })
+}
+
+const with_game_1: Str = "curl 7.0.0, game 1.0.0, ssl 1.0.0, wget 1.0.0"
+const with_game_2: Str = "curl 7.0.0, game 2.0.0, ssl 1.0.0, wget 1.0.0"
+
+fn history_size() -> Int { admin().get("/promotions").int_at("items.size") }
+
+test "a retired version leaves stable, can still be read, and is in the history" {
+  with_game(team => {
+    reply = retire(team.bob, "wget 1")
+    summary = `{"id":5,"promoted_by":"bob","promoted_at":`
+      + reply.json_at("promoted_at")
+      + `,"retired":{"package":"wget","version":"1.0.0"}`
+    expect reply.status() == 201 and reply.body == summary + `,"versions":[]}`
+
+    for _ in 0..2 {
+      expect area("stable") == "curl 7.0.0, game 1.0.0, ssl 1.0.0"
+      expect area("retired") == "wget 1.0.0" and area("superseded") == ""
+      wget = team.dee.get("/packages/wget/versions/1")
+      expect wget.text_at("area") == "retired" and wget.text_at("maintainer") == "bob"
+      expect wget.json_at("requires")
+        == `[{"name":"ssl","range":{"at_least":"1.0.0","below":"2.0.0"}}]`
+      expect listed(team.dee.get("/packages/ssl/dependents"), "dependents") == ["curl 7.0.0 of bob"]
+
+      expect team.dee.get("/promotions/5").body == reply.body
+      entries = team.dee.get("/promotions?package=wget")
+      expect entries.int_at("items.size") == 2 and entries.json_at("items.1") == summary + "}"
+      expect not entries.json_at("items.0").contains("retired")
+
+      scenarios.kill()
+      scenarios.start([])
+    }
+  })
+}
+
+test "a retired version can't come back, and the next one replaces nothing" {
+  with_game(team => {
+    expect retire(team.cy, "game 1").status() == 201
+    expect outcome(retire(team.cy, "game 1")) == "409 not_in_stable"
+    expect outcome(upload(team.cy, "game 1.0")) == "409 version_taken"
+    expect outcome(promote(team.cy, ["game 1"])) == "409 not_in_testing"
+    expect outcome(propose(team.cy, ["game 1"])) == "409 not_in_testing"
+
+    next = promote(team.cy, ["game 2"])
+    expect next.int_at("id") == 6
+      and next.json_at("versions") == `[{"package":"game","version":"2.0.0"}]`
+    expect outcome(retire(team.cy, "game 1")) == "409 not_in_stable"
+    expect area("stable") == with_game_2 and area("retired") == "game 1.0.0"
+  })
+}
+
+test "retiring is refused for what's missing, then to an outsider, then for what isn't in stable" {
+  with_game(team => {
+    expect outcome(retire(team.cy, "chess 1")) == "404 no_such_package"
+    expect outcome(retire(team.cy, "game 2")) == "409 not_in_stable"
+    expect outcome(retire(team.bob, "game 9")) == "404 no_such_version"
+    for outsider in [team.bob, admin()] {
+      for item in ["game 1", "game 2", "ssl 1"] {
+        expect outcome(retire(outsider, item)) == "403 not_yours"
+      }
+    }
+
+    expect retire(anonymous(), "game 1").status() == 401
+      and retire(team.cy, "game x").status() == 404
+    expect history_size() == 4 and area("stable") == with_game_1
+
+    _ = assign(admin(), "game", "bob")
+    expect outcome(retire(team.cy, "game 1")) == "403 not_yours"
+    expect retire(team.bob, "game 1").int_at("id") == 5
+  })
+}
+
+test "retiring what stood in a proposal's way lets it through" {
+  with_game(team => {
+    id = opened(team.ann, ["ssl 3", "curl 8"])
+    for client in [team.ann, team.bob] { expect approve(client, id).status() == 200 }
+    expect would_break(check_proposal(team.dee, id)) == ["wget"]
+
+    expect retire(team.bob, "wget 1").status() == 201
+    expect proposal(id).text_at("state") == "open" and waiting_for(proposal(id)) == []
+    expect check_proposal(team.dee, id).status() == 200
+    expect promote_proposal(team.ann, id).status() == 201
+    expect outcome(retire(team.ann, "ssl 1")) == "409 not_in_stable"
+  })
+}
+
+test "a proposal of a package's next version outlasts its retirement" {
+  with_game(team => {
+    id = opened(team.cy, ["game 2"])
+    expect approve(team.cy, id).status() == 200 and retire(team.cy, "game 1").status() == 201
+    expect proposal(id).text_at("state") == "open" and waiting_for(proposal(id)) == []
+    expect promote_proposal(team.cy, id).json_at("versions")
+      == `[{"package":"game","version":"2.0.0","approved_by":"cy"}]`
+  })
+}
+
+test "a version isn't retired while others need it" {
+  with_game(team => {
+    expect ship(team.cy, "cy", ["addon 1, requires wget"]).status() == 201
+    refusal = retire(team.ann, "ssl 1")
+    expect would_break(refusal) == ["addon", "curl", "wget"]
+    expect refusal.text_at("error").starts_with("this retirement would leave")
+    expect refusal.json_at("would_break.1")
+      == `{"package":"curl","version":"7.0.0","maintainer":"bob","why":["curl 7.0.0 requires ssl >= 1.0.0 and < 2.0.0, which nothing in stable would provide"],"is_cut_short":false}`
+    expect history_size() == 5 and area("retired") == ""
+
+    for (client, item) in [
+      (team.cy, "addon 1"),
+      (team.bob, "wget 1"),
+      (team.bob, "curl 7"),
+      (team.ann, "ssl 1"),
+      (team.cy, "game 1"),
+    ] {
+      expect retire(client, item).status() == 201
+    }
+
+    expect area("stable") == "" and would_break(promote(team.bob, ["curl 8"])) == ["curl"]
+  })
+}
+
+test "a provider can be retired, but only if another will do" {
+  with_server(() => {
+    ann = add_maintainer("ann")
+    providers: List<Text> = [
+      "exim 1, provides mail",
+      "postfix 1, provides mail",
+      "qmail 1, provides mail",
+    ]
+    expect ship(ann, "ann", providers + ["cron 1, requires mail, conflicts qmail"]).status() == 201
+    expect retire(ann, "exim 1").status() == 201
+    expect would_break(retire(ann, "postfix 1")) == ["cron"]
+  })
+}
+
+test "hard puzzles don't hold up a retirement, unless they depend on it" {
+  set_time_limit(5m)
+  with_server(() => {
+    ann = add_maintainer("ann")
+    expect ship(ann, "ann", ["game 1", "lib 1", "shim 1, provides lib"]).status() == 201
+    for k in 1..=7 { expect ship(ann, "ann", puzzle(k)).status() == 201 }
+
+    expect retire(ann, "game 1").status() == 201
+    expect outcome(retire(ann, "shim 1")) == "409 undecided" and area("retired") == "game 1.0.0"
+  })
+}
+
 // ## The whole server
 
 test "over many random batches, stable changes just as the model says" {

@@ -129,8 +129,8 @@ pub fn move_batch(
   history.find(edit tx, turn.number)
 }
 
-// Stable as it is, and as it would be with a batch.
-pub type Change {
+// Stable as it is, and as it would be with a batch or after a retirement, in which nothing enters.
+pub data Change {
   current: List<Entry>,
   entering: List<Entry>,
   before: List<Release>,
@@ -155,7 +155,8 @@ pub fn read_change(edit tx: Tx, batch: Batch) -> Change {
 pub fn ask_gate(request: http.Request, change: Change) {
   refusal =
     request.compute(() => gate.refusal(change.before, change.after, search_budget)) else return
-  fail describe(refusal, change.after, change.current + change.entering)
+  subject: Str = if change.entering.is_empty() { "retirement" } else { "batch" }
+  fail describe(refusal, change.after, change.current + change.entering, subject)
 }
 
 fn check_room(relations: Int, room: Int) {
@@ -262,7 +263,7 @@ spec fn tells_of(broken: Broken, breakage: Breakage, after: [Release]) -> Bool {
 }
 
 // `entries` has a version of each package in `after`.
-fn describe(refusal: Refusal, after: [Release], entries: [Entry]) -> Refused {
+fn describe(refusal: Refusal, after: [Release], entries: [Entry], subject: Str) -> Refused {
   claim reports(result, refusal, after)
 
   maintainers = Map.of(entries, entry => (Text(entry.package), entry.maintainer))
@@ -278,9 +279,9 @@ fn describe(refusal: Refusal, after: [Release], entries: [Entry]) -> Refused {
   })
 
   (code, message) = if broken.is_empty() {
-    ("undecided", "the search ran out of steps before it could tell whether this batch is safe")
+    ("undecided", "the search ran out of steps before it could tell whether this {subject} is safe")
   } else {
-    ("would_break", "this batch would leave packages in stable that can't be installed")
+    ("would_break", "this {subject} would leave packages in stable that can't be installed")
   }
 
   Refused {
