@@ -1695,6 +1695,106 @@ test "hard puzzles don't hold up a retirement, unless they depend on it" {
   })
 }
 
+// ## Retirements that race
+
+test "a retirement that's sent twice at once is in the history once" {
+  with_game(team => {
+    found = simulate(only: [], () => tasks.map_index(2, _ => outcome(retire(team.cy, "game 1"))))
+    expect found.sorted() == ["201", "409 not_in_stable"] and history_size() == 5
+  })
+}
+
+test "a retirement never takes out the version that's promoted beside it" {
+  with_game(team => {
+    replies = simulate(only: [], () => tasks.map_index(2, at => {
+      if at == 0 { retire(team.cy, "game 1") } else { promote(team.cy, ["game 2"]) }
+    }))
+
+    expect replies[1].status() == 201 and area("stable") == with_game_2
+    expect (outcome(replies[0])[..], replies[1].json_at("versions")[..]) is (
+      "201",
+      `[{"package":"game","version":"2.0.0"}]`,
+    ) | ("409 not_in_stable", `[{"package":"game","version":"2.0.0","replaced":"1.0.0"}]`)
+  })
+}
+
+test "of a retirement and a batch that needs that version, just one goes through" {
+  with_game(team => {
+    _ = assign(admin(), "mod", "dee")
+    expect upload(team.dee, "mod 1, requires game").status() == 201
+    found = simulate(only: [], () => tasks.map_index(2, at => {
+      outcome(if at == 0 { retire(team.cy, "game 1") } else { promote(team.dee, ["mod 1"]) })
+    }))
+
+    expect found.sorted() == ["201", "409 would_break"] and history_size() == 5
+  })
+}
+
+test "a retirement waits for a handover or a promotion that's under way, and then respects it" {
+  with_game(team => {
+    handover: Sql = "update package set maintainer_id = 1 where name = 'wget'"
+    expect while_uncommitted(handover, () => retire(team.bob, "wget 1").status()) == 403
+
+    // Another copy of the server promotes version 8.
+    _ = assign(admin(), "mod", "dee")
+    expect upload(team.dee, "mod 1, requires game").int_at("id") == 8
+    promotion: Sql = """
+      with counted as (update promotion_counter set latest = 5),
+        made as (insert into promotion (id, promoted_by, promoted_at) values (5, 1, now())),
+        moved as (insert into promotion_move (promotion_id, version_id) values (5, 8))
+      update version set area = 'stable' where id = 8
+      """
+    expect while_uncommitted(promotion, () => retire(team.cy, "game 1").status()) == 409
+    expect area("retired") == ""
+  })
+}
+
+test "a handover or a new token is only answered once a retirement that's under way is over" {
+  is_handover = each(true, false)
+  with_game(team => {
+    statuses = each_while_uncommitted(other_promotion, 2, at => {
+      if at == 0 { return retire(team.cy, "game 1").status() }
+      reply = if is_handover { assign(admin(), "game", "dee") } else { replace_token("cy") }
+      expect area("retired") == "game 1.0.0"
+      reply.status()
+    })
+
+    expect statuses == [201, if is_handover { 200 } else { 201 }]
+  })
+}
+
+test "a retirement that's in the queue respects a handover or a new token" {
+  is_handover = each(true, false)
+  with_game(team => {
+    statuses = each_while_uncommitted(other_promotion, 3, at => match at {
+      0 => retire(team.bob, "wget 1").status()
+      1 => retire(team.cy, "game 1").status()
+      else =>
+        (if is_handover { assign(admin(), "game", "dee") } else { replace_token("cy") }).status()
+    })
+
+    expect statuses == if is_handover { [201, 403, 200] } else { [201, 401, 201] }
+    expect area("retired") == "wget 1.0.0"
+  })
+}
+
+test "a retirement is saved whole or not at all, whatever fails" {
+  set_time_limit(5m)
+  with_game(team => {
+    reply = simulate(() => retire(team.cy, "game 1"))
+
+    // A retirement runs to its end even if its client has gone, so it may not be over yet.
+    if reply.end is not :status(_) { wait(5s) }
+    is_retired = area("retired") == "game 1.0.0"
+    if reply.end is :status(201) { expect is_retired }
+    expect area("stable")
+      == if is_retired { "curl 7.0.0, ssl 1.0.0, wget 1.0.0" } else { with_game_1 }
+    expect history_size() == if is_retired { 5 } else { 4 }
+    expect outcome(retire(team.cy, "game 1"))
+      == if is_retired { "409 not_in_stable" } else { "201" }
+  })
+}
+
 // ## The whole server
 
 test "over many random batches, stable changes just as the model says" {
@@ -1823,6 +1923,64 @@ test "batches that are sent at once are answered as if they had come in turn" (s
   })
 }
 
+// Stable as a mirror would have it, from nothing but the history.
+fn mirrored() -> Text {
+  var stable = Map<Text, Text>()
+  for summary in json.parse(admin().get("/promotions?limit=500").body).at("items").items() {
+    entry = admin().get("/promotions/{summary.at("id").int()}")
+    if summary.at("retired").at("package").opt_text() is some(package) {
+      expect stable.swap_remove(package) == entry.text_at("retired.version")
+    }
+
+    for moved in json.parse(entry.body).at("versions").items() {
+      package = moved.at("package").text()
+      expect stable.swap_remove(package) == moved.at("replaced").opt_text()
+      stable[package] = moved.at("version").text()
+    }
+  }
+
+  stable.map((package, version) => "{package} {version}").sorted().join(", ")
+}
+
+test "over many random retirements, just those that break something are refused" {
+  set_time_limit(2m)
+  with_server(() => {
+    for package in 0..model.package_count { _ = assign(admin(), "p{package}", "admin") }
+
+    var rng = random.new(5), stable = List<Release>(), retired = 0, refused = 0
+    for round in 0..300 {
+      is_retirement = round % 3 == 2 and not stable.is_empty()
+      var release = model.any_release(edit rng, rng.below(model.package_count))
+      release.version.patch = u64(round)
+      if is_retirement {
+        release = stable[rng.below(stable.size)]
+      } else {
+        expect upload_release(admin(), release).status() == 201
+      }
+
+      (after, reply) = if is_retirement {
+        (stable.filter(kept => kept.name != release.name), retire(admin(), release.label()))
+      } else {
+        (with_releases(stable, [release]), promote(admin(), [release.label()[..]]))
+      }
+
+      broken = broken_names(after)
+      if broken.is_empty() {
+        expect reply.status() == 201
+        stable = after
+        retired += Int(is_retirement)
+      } else {
+        expect would_break(reply) == broken
+        refused += Int(is_retirement)
+      }
+
+      expect area("stable") == stable.map(it => it.label()).sorted().join(", ")
+    }
+
+    expect mirrored() == area("stable") and retired > 30 and refused > 10
+  })
+}
+
 fn set_up_maintainer(name: Str) -> Customer {
   client = maintainer_of(name, [
     "{name}-lib 1",
@@ -1830,10 +1988,13 @@ fn set_up_maintainer(name: Str) -> Customer {
     "{name}-app 2",
     "{name}-tool 1",
     "{name}-tool 2",
+    "{name}-old 1",
   ])
   rival = maintainer_of("rival-of-{name}", ["rival-{name} 1", "rival-{name} 2"])
   _ = promote(client, ["{name}-lib 1", "{name}-app 1"])
   _ = promote(rival, ["rival-{name} 1"])
+  _ = promote(client, ["{name}-old 1"])
+  _ = retire(client, "{name}-old 1")
   _ = client.get("/promotions?after={client.get("/promotions?limit=1").text_at("next")}")
 
   // The rival has approved a proposal of their own, but not the one that they share.
@@ -1842,6 +2003,9 @@ fn set_up_maintainer(name: Str) -> Customer {
   _ = promote_proposal(client, own)
   _ = approve(rival, opened(rival, ["rival-{name} 2"]))
   _ = approve(client, opened(client, ["{name}-tool 2", "rival-{name} 2"]))
+  dropped = opened(client, ["{name}-app 2"])
+  _ = withdraw(client, dropped)
+  _ = cancel(client, dropped)
   _ = client.get("/proposals?after={client.get("/proposals?limit=1").text_at("next")}")
   _ = client.get("/packages/{name}-lib/dependents")
   _ = client.get("/packages/{name}-lib/versions/1")
