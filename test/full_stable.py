@@ -49,3 +49,9 @@ with running() as server, ThreadPoolExecutor(3) as pool:
     server.upload(eve, "wide-0-0", "2")
     assert outcome(eve, ["wide-0-0"], "2") == ALLOWED
     assert outcome(ann, ["lone-lib"], "2") == ALLOWED
+
+    # It can also be retired.
+    server.upload(ann, "lone-lib", "3", provides=NAMES, conflicts=[other])
+    assert outcome(ann, ["lone-lib"], "3") == FULL
+    assert server.retire(eve, "wide-0-1", "1")[0] == 201
+    assert outcome(ann, ["lone-lib"], "3") == ALLOWED

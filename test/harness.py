@@ -45,6 +45,9 @@ class Server:
         items = [{"package": package, "version": version} for package in packages]
         return self.call(token, "POST", "/promotions", {"versions": items})
 
+    def retire(self, token, package, version):
+        return self.call(token, "POST", f"/packages/{package}/versions/{version}/retire")
+
 
 @contextlib.contextmanager
 def running(offset=0):

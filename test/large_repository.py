@@ -77,6 +77,10 @@ with running() as server, ThreadPoolExecutor(24) as pool:
     status, reply = timed("breaking all", lambda: server.promote(ann, ["p0"], "2"))
     assert status == 409 and len(reply["would_break"]) == COUNT - 1, str(reply)[:500]
 
+    status, reply = timed("retiring what all need", lambda: server.retire(ann, "p0", "1.1"))
+    assert status == 409 and len(reply["would_break"]) == COUNT - 1, str(reply)[:500]
+    assert timed("retiring a provider", lambda: server.retire(ann, "p1", "1"))[0] == 201
+
     # The largest upload, and then more promotions at once than there are database connections.
     wide = add_all([("wide", {"requires": [{"name": name} for name in names[300:3_800]]})])
     assert timed("promoting one", lambda: server.promote(ann, wide, "1"))[0] == 201
