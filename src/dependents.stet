@@ -23,6 +23,35 @@ spec fn leads_in(stable: [Release], package: Size, starts: [Size], hops: Int) ->
   }
 }
 
+// Nothing depends on the starts indirectly, unless something does directly.
+pub proof fn none_lead_to(stable: [Release], starts: [Size], package: Size) {
+  require have_no_dependents(stable, starts)
+  claim starts.has(package) or not leads_to(stable, package, starts)
+
+  prove every hops: Size {
+    starts.has(package) or not leads_in(stable, package, starts, hops)
+  } by {
+    none_lead_in(stable, starts, hops)
+  }
+}
+
+proof fn none_lead_in(stable: [Release], starts: [Size], hops: Size) {
+  require have_no_dependents(stable, starts)
+  claim every package: Size {
+    starts.has(package) or not leads_in(stable, package, starts, hops)
+  }
+
+  if hops > 0 { none_lead_in(stable, starts, hops - 1) }
+}
+
+spec fn have_no_dependents(stable: [Release], starts: [Size]) -> Bool {
+  every start in starts {
+    start < stable.size and every other in 0..stable.size {
+      starts.has(other) or not depends_on(stable[other], stable[start])
+    }
+  }
+}
+
 // `through` has an item for each package. It's the next package on a shortest way to a start, or
 // the package itself for a start, or none if there's no way. `found` has those with a way, nearest
 // first.

@@ -96,6 +96,9 @@ pub fn refusal(before: [Release], after: [Release], budget: Int) -> Refusal? {
   // A drop-in is allowed, however hard stable is to search, and whatever the budget.
   claim if has_each_name_once(before) and is_drop_in(before, after) { result is none }
 
+  // So is taking out a package that no other depends on.
+  claim if drops_a_leaf(before, after) { result is none }
+
   if drop_in.applies(before, after) { return none }
 
   at_risk = packages_at_risk(before, after)
@@ -110,6 +113,15 @@ pub fn refusal(before: [Release], after: [Release], budget: Int) -> Refusal? {
   }
 
   if broken.is_empty() { none } else { Refusal { broken, gave_up_on: none } }
+}
+
+pub spec fn lacks_the_last(after: [Release], before: [Release]) -> Bool {
+  before.size == after.size + 1 and every at, release in after { release == before[at] }
+}
+
+spec fn drops_a_leaf(before: [Release], after: [Release]) -> Bool {
+  lacks_the_last(after, before)
+    and every release in after { not depends_on(release, before[after.size]) }
 }
 
 spec fn are_simple(before: [Release], after: [Release], changed: [Size]) -> Bool {
@@ -164,6 +176,14 @@ fn packages_at_risk(before: [Release], after: [Release]) -> List<Size> {
 
   claim every package in result {
     package >= before.size or leads_to(before, package, changes(before, after))
+  }
+
+  claim if drops_a_leaf(before, after) { result.is_empty() }
+
+  prove every package in 0..after.size {
+    if drops_a_leaf(before, after) { not leads_to(before, package, changes(before, after)) }
+  } by {
+    dependents.none_lead_to(before, changes(before, after), package)
   }
 
   affected = dependents.of(before, changes(before, after))

@@ -42,6 +42,8 @@ claim never uses catalog.add except [uploads.upload]
 claim never uses promotions.move_batch except [promotions.try_to_promote, proposals.try_to_promote]
 claim never uses promotions.save except [promotions.move_batch]
 claim never uses access.versions_to_promote except [promotions.save]
+claim never uses retirements.save except [retirements.try_to_retire]
+claim never uses access.version_to_retire except [retirements.save]
 
 // Nothing is written unless that transaction has found the caller's token still good.
 claim before access.accounts_for_admin(admin) inside db.change {
@@ -73,9 +75,15 @@ claim before access.own_approvals(_, _) inside db.change {
   access.lock_as_member returned _ and access.lock_open_proposal returned _
 }
 
-// The lock is taken in the transaction that reads stable and saves the batch.
+// The lock is taken in the transaction that reads stable and saves the change.
 claim before promotions.save(_, _, _, _) inside db.transaction_no_retry {
   access.wait_for_turn returned _ and catalog.stable_entries returned _
+}
+
+claim before retirements.save(_, _, _, _) inside db.transaction_no_retry {
+  access.lock_own_packages returned _
+    and access.wait_for_turn returned _
+    and catalog.stable_entries returned _
 }
 
 fn add_routes(edit router: http.Router<Login>) {

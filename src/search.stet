@@ -60,6 +60,8 @@ pub fn run(stable: [Release], edit lessons: Lessons, wanted: [Size], budget: Int
     result.gave_up_on is none and lessons.learned.is_empty()
   }
 
+  claim if wanted.is_empty() { result.gave_up_on is none and lessons.learned.is_empty() }
+
   spec is_easy = budget >= simple.enough_steps(stable)
     and every package in wanted { is_simple(stable, package) }
   var search = Search {
