@@ -1695,6 +1695,23 @@ test "hard puzzles don't hold up a retirement, unless they depend on it" {
   })
 }
 
+test "a version that an older build promoted can be retired" {
+  inserts: List<Sql> = [
+    "insert into package (name, maintainer_id) values ('lib', 1)",
+    """
+      with counted as (update promotion_counter set latest = 1),
+        made as (insert into promotion (id, promoted_by, promoted_at) values (1, 1, now())),
+        moved as (insert into promotion_move (promotion_id, version_id) values (1, 1))
+      insert into version (package_id, number, area, uploaded_by) values (1, '1.0.0', 'stable', 1)
+      """,
+  ]
+
+  test_db.run(main, database.Migrations.steps[..33], inserts: inserts, () => {
+    expect mirrored() == "lib 1.0.0"
+    expect retire(admin(), "lib 1").int_at("id") == 2 and mirrored() == "" and area("stable") == ""
+  })
+}
+
 // ## Retirements that race
 
 test "a retirement that's sent twice at once is in the history once" {
