@@ -3,12 +3,17 @@
 An HTTP service on Postgres for a software repository with two areas. Maintainers upload to
 *testing*, and promote batches of their own packages to *stable*. A batch moves whole, and only if
 every stable package can still be installed afterward. A refusal says what would break and why.
-Maintainers whose upgrades need each other promote them together, by a *proposal*.
+Maintainers whose upgrades need each other promote them together, by a *proposal*. A maintainer
+can also *retire* a version from stable, if nothing there needs it.
 
 ## Running it
 
 Build it with `stet release`, which writes the program to out/. It needs Postgres 14 or later, and
 creates its own tables. Any number of copies can share one database.
+
+**When you upgrade from a build that's older than retirements, stop its copies before anyone retires a
+version.** They'd show that as an empty promotion, and they can't read a retired version. One of their
+writes may fail while the tables are changed, and they won't start again afterward.
 
 | Setting | |
 |-|-|
@@ -55,6 +60,7 @@ The last call gets 409:
 | `PUT /packages/:name` | Administrator | Creates a package, or hands it to another maintainer |
 | `POST /packages/:name/versions` | Its maintainer | Uploads a version to testing |
 | `POST /promotions` | Their maintainer | Promotes a batch |
+| `POST /packages/:name/versions/:version/retire` | Its maintainer | Takes a version out of stable |
 | `POST /proposals` | Member | Opens a proposal. It takes the same body as a promotion |
 | `POST`, `DELETE /proposals/:id/approval` | Member | Approves the caller's versions in it, or withdraws that |
 | `POST /proposals/:id/promote` | Member | Promotes it, once every version is approved |
@@ -62,10 +68,10 @@ The last call gets 409:
 | `GET /proposals/:id/check` | Signed in | `{"is_safe": true}`, or the refusal that promoting would get if it were approved |
 | `GET /proposals?state=&waiting_for=`, `/proposals/:id` | Signed in | Proposals, and whom each waits for |
 | `GET /packages`, `/packages/:name` | Signed in | Packages and their maintainers |
-| `GET /versions?area=&package=` | Signed in | What's in `testing` or `stable`, or is `superseded` |
+| `GET /versions?area=&package=` | Signed in | What's in `testing` or `stable`, or is `superseded` or `retired` |
 | `GET /packages/:name/versions/:version` | Signed in | A version's requirements, conflicts and virtual names |
 | `GET /packages/:name/dependents` | Signed in | The stable packages that depend on it, directly or not, and their maintainers |
-| `GET /promotions?package=`, `/promotions/:id` | Signed in | The history |
+| `GET /promotions?package=`, `/promotions/:id` | Signed in | The history of promotions and retirements |
 | `GET /healthz` | Anyone | Whether the server is up |
 
 The four lists take `limit`, and `after` with the last page's `next`.
@@ -121,6 +127,29 @@ approvals for good, and waits for nobody.
 With 10,000 versions, promoting one takes about two seconds, and any other call one or less. With
 28,000, which is all that fit in a request, that's six seconds and two.
 
+## Retiring a version
+
+Retiring takes a version out of stable at once, and puts nothing in its place. It has no body, and
+answers 201 with an entry in the history, which is numbered in turn with the promotions:
+
+```json
+{"id": 5, "promoted_by": "bob", "promoted_at": "2027-03-01T09:00:00Z",
+ "retired": {"package": "wget", "version": "1.0.0"}, "versions": []}
+```
+
+The list of promotions shows its `retired` too, and no other entry has one. The version can still be
+read, but never uploaded, proposed or promoted again. Its package keeps its maintainer, its versions in
+testing and its open proposals, and the next version that's promoted shows no `replaced`.
+
+Refusals come in this order: 404 `no_such_package` or `no_such_version`, 403 `not_yours`, even for an
+administrator, and 409 `not_in_stable`. So a request that's sent twice never takes out a newer version.
+A retirement takes its turn with the promotions, and may get 503 `busy` as they do.
+
+**Last, the gate judges it, since stable has to stay installable.** If other packages couldn't be
+installed without it, it gets 409 `would_break`, which names them and their maintainers. Have those
+retired or replaced first. Only its dependents are searched, so it can only be `undecided` if it has some.
+It takes about as long as promoting one package, and as much memory.
+
 ## Drop-ins, and batches that can't be decided
 
 A batch is a *drop-in* when each of its versions replaces a stable one and provides the same names,
@@ -161,6 +190,7 @@ out a panic, which fails the request. They assume Stet's own libraries' claims.
   proved.
 - The gate allows every drop-in, whatever its budget. This takes as given that stable has no package
   twice.
+- The gate lets out a package that no other depends on, whatever its budget.
 - A package that a refusal names really couldn't be installed. Unless the search gave up, a refusal
   names at least one, and if stable was sound, it names every one. The search's reasoning, and that
   it decided each package at risk, are checked on every call.
@@ -185,21 +215,28 @@ out a panic, which fails the request. They assume Stet's own libraries' claims.
   as its maintainer. The batch that goes to the gate is just those versions.
 - A check only answers that a proposal is safe if the step that a promotion takes to ask the gate
   passed, for just the proposal's versions. It never asks for the promotion lock, and writes nothing.
+- A retirement asks for the lock before it reads stable. It asks the gate about all of that stable, and
+  about the same without the version that the request named. It records just that version, once, if the
+  gate said yes and the package's row names the caller as its maintainer. It's only reported once it's
+  committed.
 - An upload's rows have just the requirements, conflicts and virtual names that were sent, and a
   release that's put together from rows has just those in its rows.
 - A list of dependents has every stable package that depends on the one asked about, however
   indirectly, and no other. Each has its own version and maintainer, says rightly whether it's
   direct, and goes `through` a package that it really depends on.
-- Only the functions listed in src/main.stet write to the database, and only a promotion calls
-  `versions_to_promote`, which gives the right to change stable. The compiler checks this.
+- Only the functions listed in src/main.stet write to the database. Only a promotion calls
+  `versions_to_promote`, and only a retirement `version_to_retire`, which give the right to change
+  stable. The compiler checks this.
 
 **Checked by the database, whoever writes to it**
-- A package has at most one stable version. A version only moves from testing to stable to
-  superseded, with a line in the history for each move, and only its own package can supersede it.
-  Only the server sees to it that a version begins in testing, and has a number that can be read.
+- A package has at most one stable version. A version only moves from testing to stable, and then to
+  superseded or retired, with a line in the history for each move, and only its own package can
+  supersede it. Only the server sees to it that a version begins in testing, and has a number that can
+  be read.
 - A version can't be deleted, and nothing else about it can change, including its package's name.
   Its requirements, conflicts and virtual names can't be changed, deleted or added to later.
-- A promotion and its lines can't be changed, deleted or added to later.
+- A promotion and its lines can't be changed, deleted or added to later. Nor can a retirement, which
+  promotes nothing and has no proposal.
 - A proposal's versions and its opener never change, and it's never deleted. Once it isn't open, nor do
   its state and its approvals, which are the ones that the history shows.
 - A proposal has at most one promotion. That can't move some of its versions without the rest, or any
@@ -207,9 +244,9 @@ out a panic, which fails the request. They assume Stet's own libraries' claims.
 - A handover or a new token ends approvals, and a promotion makes other proposals stale. The database
   does these itself, so they also happen under a copy of the server that's older than proposals.
 
-The database doesn't check installability, so a promotion that's written by hand skips the gate. It
-also has to take its id from `promotion_counter`, or the server's promotions fail once they reach
-that id. Whoever owns the tables can turn these checks off. They refuse a restore of the data alone,
+The database doesn't check installability, so a promotion or a retirement that's written by hand skips
+the gate. It also has to take its id from `promotion_counter`, or the server's promotions fail once they
+reach that id. Whoever owns the tables can turn these checks off. They refuse a restore of the data alone,
 so restore a whole dump into an empty database.
 
 **Only tested**
@@ -222,6 +259,10 @@ so restore a whole dump into an empty database.
   and the order of refusals.
 - That a proposal's promotion and a withdrawal, handover, new token, cancellation or other promotion
   are answered as if one had come first, on one copy of the server or on two.
+- That a retirement is saved whole under crashes, and that it and a handover, new token, promotion or
+  other retirement are answered as if one had come first, on one copy of the server or on two.
+- The order of a retirement's refusals, that it leaves proposals alone, and that replaying the history
+  gives what's in stable. Random retirements go through the whole server, beside the model.
 - That a check gives the refusal that promoting would, and that promotions don't queue behind it.
 - That the search decides the batches of a repository that's shaped like a distribution. It does give
   up on some that are safe, as described above.
