@@ -4,7 +4,8 @@
 - **Should a version that others need be retirable?** The ticket for retiring doesn't list a refusal for
   that, but SPEC.md and rule 1 say that stable stays installable. So the gate judges a retirement, and
   can refuse it with 409 `would_break` or `undecided`. A harmful version that others need can still be
-  covered with an empty one at once, and that retired when they've let go of it.
+  covered with an empty one, so long as its number and its virtual names meet their requirements. One
+  that they pin exactly stays until they're replaced or retired.
 
 ## What must always hold
 1. After every promotion, drop-in or not, and every retirement, each stable package can be installed
