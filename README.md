@@ -175,58 +175,61 @@ pull in 500 others. There are three ways out:
 
 ## What's proved, and what's tested
 
-src/installs.stet defines "installable". A proof can't see what a SQL statement does, so these start
-from the rows that were read, and stop at the values that are handed over to be saved. None rules
-out a panic, which fails the request. They assume Stet's own libraries' claims.
+A package is *installable* if some set of stable packages that includes it meets all their requirements
+without a conflict (src/installs.stet).
+
+The proofs have these limits:
+- They can't see what a SQL statement does. Reading the right rows, locking them and saving them are
+  only tested. So the gate's verdict is proved, but that racing batches can't break stable is only tested.
+- They say what has to be true before a request is saved. That a good request goes through is only
+  tested, even where the gate is proved to allow it.
+- They don't rule out a panic, which fails the request, and they assume Stet's own libraries' claims.
 
 **Proved of the gate**
 - Versions are ordered by their numbers from the left, and a version's text reads back as itself.
-  Each bound of a range means what it says. A release matches just the names that it provides, and
-  its own name within the range.
-- Stable with a batch has the whole batch and every package that the batch doesn't replace, and
-  nothing else. This takes as given that neither has a package twice.
+  Each bound of a range means what it says.
+- A requirement or a conflict matches whatever provides its name, and the package of that name if its
+  version is in the range. It matches nothing else.
+- A batch is judged on stable as it would be: the whole batch, every package that the batch doesn't
+  replace, and nothing else. This assumes that neither stable nor the batch has a package twice.
 - If every package was installable before a change that the gate allows, every package is installable
-  after it, drop-in or not. The search's installations are checked on every call, by a check that's
-  proved.
-- The gate allows every drop-in, whatever its budget. This takes as given that stable has no package
-  twice.
-- The gate lets out a package that no other depends on, whatever its budget.
+  after it. Each installable set that the search finds is checked on every call, and that check is proved.
+- The gate allows every drop-in, whatever its budget, so long as stable has no package twice.
+- The gate allows the retirement of a package that no other depends on, whatever its budget.
 - A package that a refusal names really couldn't be installed. Unless the search gave up, a refusal
-  names at least one, and if stable was sound, it names every one. The search's reasoning, and that
-  it decided each package at risk, are checked on every call.
-- The gate doesn't refuse or give up on an easy batch. That's one where the batch, its dependents and
-  all that they could pull in declare no conflict, and have no requirement that nothing meets. The
-  budget has to be at least `enough_steps` in src/simple.stet. For 60,000 packages with ten
-  requirements each, and five providers of each name, that's about a third of the server's budget.
+  names at least one, and if all were installable before, it names every one that would break. The
+  search's reasoning, and that it skipped no package that could break, are checked on every call.
+- The gate allows an easy batch. That's one where the batch, its dependents and all that they could pull
+  in declare no conflict at all, and have no requirement that nothing meets. The budget has to be at
+  least `enough_steps` in src/simple.stet. For 60,000 packages with ten requirements each, and five
+  providers of each name, that's about a third of the server's budget.
 
 **Proved of a request**
-- A promotion asks for the lock before it reads stable or the batch's versions. It asks the gate
-  about that stable and that batch, and records just those versions, once, if the gate said yes.
-  They're the ones that the request named, and they were in testing.
-- No promotion grows stable past its limit. That this much fits in memory is only tested.
-- A promotion is only reported once it's committed. A refusal by the gate saves nothing, and has the
-  gate's packages and reasons.
-- No token that's stored in the database signs in as `admin`, taken to be the account whose id is 1.
-- Each write first asks, in its own transaction, whether the caller's token has been replaced.
-- An upload or a direct promotion is only saved if each package's row names the caller as its
-  maintainer.
-- A proposal is only promoted if each version's row names its maintainer as its approver. Those rows
-  are read after asking for the locks on the proposal and its packages, one of which names the caller
-  as its maintainer. The batch that goes to the gate is just those versions.
-- A check only answers that a proposal is safe if the step that a promotion takes to ask the gate
-  passed, for just the proposal's versions. It never asks for the promotion lock, and writes nothing.
-- A retirement asks for the lock before it reads stable. It asks the gate about all of that stable, and
-  about the same without the version that the request named. It records just that version, once, if the
-  gate said yes and the package's row names the caller as its maintainer. It's only reported once it's
-  committed.
-- An upload's rows have just the requirements, conflicts and virtual names that were sent, and a
-  release that's put together from rows has just those in its rows.
+- A promotion or a retirement asks for the lock on stable before it reads stable. It's recorded at most
+  once, and only if the gate allowed just that change to that stable. Success is only reported once
+  it's committed.
+- A promotion records just the versions that were asked for, and they were in testing. A retirement
+  records just the version that was named, and it was in stable.
+- When the gate refuses a promotion or a retirement, nothing is saved. A promotion's refusal has just
+  the gate's packages and reasons. For a retirement or a check, that's only tested.
+- No promotion takes stable's count of requirements, conflicts and virtual names past its limit.
+  Counting them, and that this many fit in memory, are only tested.
+- An upload, a direct promotion or a retirement is only saved if the caller maintains each of its packages.
+- A proposal is only promoted if the caller is a member, and each version's maintainer has approved it.
+  The approvals are read after asking for the locks on the proposal and its packages. Just its versions
+  go to the gate.
+- A check only says that a proposal is safe if the gate allowed just its versions, asked as a promotion
+  would ask. It never asks for the lock on stable, and writes nothing.
+- Each write first asks, in its own transaction, whether the caller's token has been replaced. That a
+  replaced token is then refused is only tested.
+- No token that's stored in the database signs in as `admin`, the account whose id is 1.
+- An upload is saved with just the requirements, conflicts and virtual names that were sent, and a
+  version is read back with just those that were found for it.
 - A list of dependents has every stable package that depends on the one asked about, however
   indirectly, and no other. Each has its own version and maintainer, says rightly whether it's
   direct, and goes `through` a package that it really depends on.
-- Only the functions listed in src/main.stet write to the database. Only a promotion calls
-  `versions_to_promote`, and only a retirement `version_to_retire`, which give the right to change
-  stable. The compiler checks this.
+- Apart from migrations, only the functions listed in src/main.stet write to the database, and only a
+  promotion or a retirement is given the right to change stable. The compiler checks this.
 
 **Checked by the database, whoever writes to it**
 - A package has at most one stable version. A version only moves from testing to stable, and then to
