@@ -123,3 +123,38 @@ test "very many broken packages can share a reason that involves very many other
   expect refused.broken.size == 200_000
   expect refused.broken.all(it => it.why.reasons.size == 3 and it.why.is_cut_short)
 }
+
+// Each of 3,400 apps needs ssl by way of two packages, and tls by way of two others.
+fn with_apps(libraries: [Str]) -> List<Release> {
+  all(["http 1, requires ssl", "web 1, requires http"])
+    + all(["smtp 1, requires tls", "mail 1, requires smtp"])
+    + List.filled_by(3_400, at => release("app-{at} 1, requires web, requires mail"))
+    + all(libraries)
+}
+
+// Expects just the apps to break, and returns the first explanation that's whole.
+fn cause(before: [Release], after: [Release]) -> List<Text> {
+  refused = refusal(before, after, 1_000_000) else panic("it should be refused")
+  expect refused.gave_up_on is none and refused.broken.size == 3_400
+  expect refused.broken.all(it => after[it.package].name.starts_with("app-"))
+  refused.broken.first_where(it => not it.why.is_cut_short)?.why.reasons else []
+}
+
+test "a large refusal of a batch gives its cause" {
+  stable = with_apps(["ssl 1", "tls 1"])
+  expect cause(stable, with_batch(stable, all(["ssl 2, conflicts tls"]))).sorted() == [
+    "app-0 1.0.0 requires mail, which only mail 1.0.0 would meet",
+    "app-0 1.0.0 requires web, which only web 1.0.0 would meet",
+    "http 1.0.0 requires ssl, which only ssl 2.0.0 would meet",
+    "mail 1.0.0 requires smtp, which only smtp 1.0.0 would meet",
+    "smtp 1.0.0 requires tls, which only tls 1.0.0 would meet",
+    "ssl 2.0.0 conflicts with tls, and so with tls 1.0.0",
+    "web 1.0.0 requires http, which only http 1.0.0 would meet",
+  ]
+}
+
+test "a large refusal of a retirement gives its cause" {
+  stable = with_apps(["tls 1", "ssl 1, conflicts tls", "libressl 1, provides ssl"])
+  expect cause(stable, stable[..stable.size - 1])
+    .has("ssl 1.0.0 conflicts with tls, and so with tls 1.0.0")
+}
