@@ -158,3 +158,63 @@ test "a large refusal of a retirement gives its cause" {
   expect cause(stable, stable[..stable.size - 1])
     .has("ssl 1.0.0 conflicts with tls, and so with tls 1.0.0")
 }
+
+// The same packages, with only the requirements and conflicts that these sentences give.
+fn as_told(releases: [Release], reasons: [Text]) -> List<Release> {
+  releases.map(it => Release {
+    ..it,
+    requires: it.requires.filter(need => {
+      reasons.any(reason => reason.starts_with("{it.label()} requires {need.label()},"))
+    }),
+    conflicts: it.conflicts.filter(conflict => {
+      reasons.any(reason => reason.starts_with("{it.label()} conflicts with {conflict.label()},"))
+    }),
+  })
+}
+
+fn stands_alone(why: Explanation) -> Bool {
+  not why.is_cut_short and not why.reasons.any(reason => reason.ends_with("installed either"))
+}
+
+fn crowd(size: Int, name: Str) -> List<Release> {
+  List.filled_by(size, at => release("user{at} 1, requires {name}"))
+}
+
+test "however much would break, one explanation is enough by itself to show what's wrong" {
+  var rng = random.new(6), long_causes = 0
+  for _ in 0..3_000 {
+    releases = model.any_repository(edit rng)
+    broken = model.broken(releases)
+    if broken.is_empty() { continue }
+
+    // Where little is broken, no other package has a shorter story to tell.
+    users = crowd(if broken.size == 1 { 2_600 } else { 0 }, releases[broken[0]].name)
+    refused = refusal([], releases + users, 1_000_000) else panic("it should be refused")
+    found = refused.broken.first_where(it => stands_alone(it.why))
+      else panic("no explanation stands alone")
+    expect model.broken(as_told(releases, found.why.reasons)).has(found.package)
+    long_causes += Int(not users.is_empty() and found.why.reasons.size > min_reasons_each)
+  }
+
+  expect long_causes > 10
+}
+
+// The first of these conflicts with the last, which it needs. That takes `size` sentences to say.
+fn ring(name: Str, size: Int) -> List<Release> {
+  [release("{name}0 1, requires {name}1, conflicts {name}{size - 1}")]
+    + List.filled_by(size - 2, at => release("{name}{at + 1} 1, requires {name}{at + 2}"))
+    + [release("{name}{size - 1} 1")]
+}
+
+// The size of the longest explanation, and whether it stands alone.
+fn longest(after: [Release]) -> (Int, Bool) {
+  refused = refusal([], after, 1_000_000) else panic("it should be refused")
+  found = refused.broken.max_by(it => it.why.reasons.size) else panic("something should break")
+  (found.why.reasons.size, stands_alone(found.why))
+}
+
+test "a cause is only cut if it has over 10,000 sentences, and no shorter one can be given" {
+  expect longest(ring("a", 10_000) + crowd(4_000, "a0")) == (10_000, true)
+  expect longest(ring("a", 10_001) + crowd(4_000, "a0")) == (10_000, false)
+  expect longest(ring("a", 10_001) + ring("b", 9) + crowd(4_000, "a0")) == (9, true)
+}
