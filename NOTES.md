@@ -16,6 +16,7 @@
    stable only if its maintainer at that moment promotes it directly, or has approved exactly that batch.
    Only a package's maintainer at that moment retires its version.
 5. A refusal names what would break and why, and never blames a package that could be installed.
+   For at least one, it shows the requirements and conflicts that break it.
    A safe batch is only refused if the search runs out of budget, or stable has no room for it.
    A safe retirement is only refused if the search for its dependents runs out of budget.
    A drop-in, as README.md defines it, is never refused as undecided.
@@ -69,8 +70,10 @@
 - A conflict with a name also rules out everything that provides it, whatever the range.
 - A package counts as a dependent even if another provider could meet its requirement. A package isn't
   its own dependent, and one with no stable version has none.
-- A refusal's explanations share 10,000 sentences, with at least three each. One that's longer is
-  marked `is_cut_short`. If the search gave up, `undecided` names where, and more may break than is listed.
+- One of a refusal's explanations rests on no other broken package, and is whole unless it alone has
+  over 10,000 sentences. It needn't be listed first. The others share 10,000, with at least three each.
+  One that's longer is marked `is_cut_short`.
+- If the search gave up, `undecided` names where, and more may break than is listed.
 - Refused batches and retirements aren't in the history. A batch that's sent again after it went through
   gets 409 `not_in_testing`. The `idempotency-key` header is ignored.
 - A proposal that's sent twice is opened twice.

@@ -51,6 +51,10 @@ The last call gets 409:
    "is_cut_short": false}]}
 ```
 
+When very much would break, most explanations are cut short. To find the cause, look for one with
+`is_cut_short` false that doesn't say that another package "couldn't be installed either". There's always
+one, unless it would take over 10,000 sentences.
+
 ## The API
 
 | Route | Who | |
@@ -272,6 +276,8 @@ so restore a whole dump into an empty database.
 - That the gate's other work is in proportion to the size of stable.
 - The wording of a refusal's reasons, the maintainers that it names, and where it says that the search
   gave up.
+- That one of a refusal's explanations is whole, and is enough by itself for the model to find that
+  package broken.
 - That dependents are listed once each and nearest first, and that `through` is on a shortest way.
 - Signing in, that only an administrator adds accounts and assigns packages, and that neither a reply
   to someone else nor the database gives a token away.

@@ -36,6 +36,27 @@ pub fn why(lessons: Lessons, id: Size, max_reasons: Int) -> Explanation {
   }
 }
 
+// The lesson that breaks a package most simply, without resting on another that's broken. The first
+// one that breaks a package can't rest on another, so this is only none if nothing is broken.
+pub fn simplest_cause(lessons: Lessons) -> Size? {
+  // A lesson that's used twice is counted twice, so these can outgrow an Int.
+  var lengths = List<F64>(), simplest: Size? = none
+  for id, lesson in lessons.learned {
+    length = 1.0 + lesson.candidates.sum(candidate => match candidate.obstacle {
+      :clash(_) => 1.0
+      :lesson(earlier) if lessons.broken_by(earlier) is none => lengths[earlier]
+      :lesson(_) => F64.infinity()
+    })
+
+    lengths.push(length)
+    if lessons.broken_by(id) is none { continue }
+    if simplest is some(best) and lengths[best] <= length { continue }
+    simplest = id
+  }
+
+  simplest
+}
+
 const max_named_candidates = 5
 
 fn need_in_words(lessons: Lessons, lesson: Lesson) -> Text {

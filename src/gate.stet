@@ -61,7 +61,8 @@ pub spec fn is_all_installable(stable: [Release]) -> Bool {
 pub data Breakage { package: Size, why: Explanation }
 pub data Refusal { broken: List<Breakage>, gave_up_on: Size? }
 
-// A refusal names everything that would break. These are shared out among their explanations.
+// A refusal names everything that would break. These are shared out among their explanations, but
+// the one that gives the cause may have this many to itself.
 const reasons_in_all = 10_000
 const min_reasons_each = 3
 
@@ -139,11 +140,12 @@ fn breakages(known: Lessons) -> List<Breakage> {
   claim if known.learned.is_empty() { result.is_empty() }
 
   count = known.learned.count(lesson => lesson.packages.size == 1)
+  cause = explain.simplest_cause(known)
   var broken = List<Breakage>()
   for id in 0..known.learned.size {
     package = known.broken_by(id) else continue
-    why = explain.why(known, id, max(reasons_in_all / count, min_reasons_each))
-    broken.push(Breakage { package, why })
+    share = if cause == id { reasons_in_all } else { max(reasons_in_all / count, min_reasons_each) }
+    broken.push(Breakage { package, why: explain.why(known, id, share) })
   }
 
   broken
