@@ -225,3 +225,50 @@ test "a cause is only cut if it has over 10,000 sentences, and no shorter one ca
   expect longest(ring("a", 10_001) + crowd(4_000, "a0")) == (10_000, false)
   expect longest(ring("a", 10_001) + ring("b", 9) + crowd(4_000, "a0")) == (9, true)
 }
+
+// Two C libraries, and 500 bases that each require one of those and the ten bases before it.
+fn shared_base() -> List<Release> {
+  all(["glibc 1, provides libc", "musl 1, provides libc"]) + List.filled_by(500, at => {
+    var base = release("base-{at + 1} 1, requires libc")
+    for earlier in max(at - 9, 1)..=at { base.requires.push(notation.relation("base-{earlier}")) }
+    base
+  })
+}
+
+fn apps_by_turns(count: Int, rivals: [Str]) -> List<Release> {
+  List.filled_by(count, at => release("app-{at + 1} 1, requires {rivals[at % rivals.size]}"))
+}
+
+const servers_budget = 20_000_000
+
+// Asks as a retirement does.
+fn retiring(stable: [Release], name: Str, budget: Int = servers_budget) -> Refusal? {
+  staying = stable.filter(it => it.name != name)
+  refusal(staying + stable.filter(it => it.name == name), staying, budget)
+}
+
+test "changes under apps that need two desktops by turns are decided" {
+  var stable = shared_base()
+    + all(["gnome 1, requires base-500, conflicts kde", "kde 1, requires base-500"])
+    + apps_by_turns(8_000, ["gnome", "kde"])
+  with_iconv = with_batch(stable, all(["glibc 1.1, provides libc, provides iconv"]))
+  expect refusal(stable, with_iconv, servers_budget) is none
+  expect retiring(with_iconv, "musl") is none
+
+  stable = with_iconv.filter(it => it.name != "musl")
+  after = with_batch(stable, all(["glibc 2, provides libc, conflicts kde"]))
+  refused = refusal(stable, after, servers_budget) else panic("it should be refused")
+  expect refused.gave_up_on is none
+  expect refused.broken.map(it => copy after[it.package].name).sorted()
+    == (List.filled_by(4_000, at => "app-{2 * at + 2}") + ["kde"]).sorted()
+}
+
+test "a retirement under apps that need three mail servers by turns is decided" {
+  servers: List<Str> = ["postfix", "sendmail", "exim"]
+  stable = shared_base()
+    + ["exim", "postfix", "sendmail"].map(name => {
+      release("{name} 1, requires base-500, provides mail-server, conflicts mail-server")
+    })
+    + apps_by_turns(9_000, servers)
+  expect retiring(stable, "musl") is none
+}
