@@ -272,3 +272,64 @@ test "a retirement under apps that need three mail servers by turns is decided" 
     + apps_by_turns(9_000, servers)
   expect retiring(stable, "musl") is none
 }
+
+// One or two sets of two or three rivals over the shared base, some with a stack of their own. Each
+// app needs some bases, and one rival of each set, which it may reach through a library of its own.
+fn any_rivalry(edit rng: random.Rng) -> List<Release> {
+  var stable = shared_base()
+  sets = List.filled_by(1 + rng.below(2), _ => 2 + rng.below(2))
+  for set, size in sets {
+    for rival in 0..size {
+      var below: Text = "base-500"
+      for layer in 0..rng.below(2) * 200 {
+        stable.push(release("stack-{set}-{rival}-{layer} 1, requires {below}"))
+        below = "stack-{set}-{rival}-{layer}"
+      }
+
+      stable.push(
+        release("rival-{set}-{rival} 1, requires {below}, provides set-{set}, conflicts set-{set}")
+      )
+    }
+  }
+
+  (run, base_count, has_library) = (1 + rng.below(3).pow(3), rng.below(5), rng.below(2) == 0)
+  for app in 0..3_000 {
+    var needs: Text = "", turn = app / run
+    for _ in 0..base_count { needs += ", requires base-{1 + rng.below(500)}" }
+    for set, size in sets {
+      needs += ", requires rival-{set}-{turn % size}"
+      turn /= size
+    }
+
+    if has_library {
+      stable.push(release("lib-{app} 1{needs}"))
+      needs = ", requires lib-{app}"
+    }
+
+    stable.push(release("app-{app} 1{needs}"))
+  }
+
+  stable
+}
+
+// A twentieth of the server's budget would install the base fewer than 200 times.
+test "with a few rivals over a shared base, no order of uploads makes a safe change undecided" {
+  set_time_limit(2m)
+  var rng = random.new(7)
+  for _ in 0..20 {
+    var stable = any_rivalry(edit rng)
+    expect retiring(stable, "musl", servers_budget / 20) is none
+    expect retiring(stable.reversed(), "musl", servers_budget / 20) is none
+    rng.shuffle(edit stable)
+    expect retiring(stable, "musl", servers_budget / 20) is none
+  }
+}
+
+// Each of these needs an installation of its own, which takes nearly 7,000 steps.
+test "packages that can't share an installation take no more of the budget than their own" {
+  stable = shared_base() + List.filled_by(300, at => {
+    release("kernel-{at} 1, requires base-500, provides kernel, conflicts kernel")
+  })
+
+  expect retiring(stable, "musl", 300 * 7_000) is none
+}
