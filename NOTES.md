@@ -19,7 +19,8 @@
    For at least one, it shows the requirements and conflicts that break it.
    A safe batch is only refused if the search runs out of budget, or stable has no room for it.
    A safe retirement is only refused if the search for its dependents runs out of budget.
-   A drop-in, as README.md defines it, is never refused as undecided.
+   A drop-in, as README.md defines it, is never refused as undecided. With a few rivals over a shared
+   base, the order of uploads doesn't decide the answer.
 6. The list of a package's dependents leaves none out, however indirect, and has nothing else.
 7. An uploaded version never changes and is never deleted. Replaying the history in order gives exactly
    what's in stable. It shows who approved each version of a proposal, and is never rewritten.

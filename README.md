@@ -170,8 +170,14 @@ conflicts. A drop-in can't break anything, so it needs no search, and is never `
 Any other batch is searched. Installability is NP-complete, so the search has a budget of 20 million
 steps, which the batch shares with all the packages that depend on it. If that runs out before
 anything is found to break, the batch gets `undecided`, even if it's safe, and sending it again won't
-help. Dependents that got in a few at a time can use it up, such as 5,000 that all conflict and each
-pull in 500 others. There are three ways out:
+help. Giving up takes a few seconds, and up to ten on the largest repositories.
+
+With a few rivals over a shared base, such as two desktops or three mail servers, the order of uploads
+doesn't matter. The search gets 10 million more steps to find which packages can be installed together,
+and so only works the base out about once for each rival. **That's enough for 60,000 packages with ten
+requirements each, that between them need six rivals or mixes of rivals.** With a dozen or more, or with
+a real puzzle, the answer may be `undecided`, and may depend on the order of uploads. So may 5,000
+packages that all conflict and each pull in 500 others. There are three ways out:
 - Make the release a drop-in. A new requirement or virtual name can sometimes go in a new package.
 - Split the batch, since each part gets a budget of its own.
 - Have the hard dependents replaced with simpler versions. The refusal's `undecided` names the package
@@ -273,6 +279,7 @@ so restore a whole dump into an empty database.
 - That a check gives the refusal that promoting would, and that promotions don't queue behind it.
 - That the search decides the batches of a repository that's shaped like a distribution. It does give
   up on some that are safe, as described above.
+- That a few rivals over a shared base are decided, whatever the order of uploads.
 - That the gate's other work is in proportion to the size of stable.
 - The wording of a refusal's reasons, the maintainers that it names, and where it says that the search
   gave up.

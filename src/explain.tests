@@ -6,7 +6,7 @@ import ./search
 // Explains the first release.
 fn explained(stable: [Release], max_reasons: Int = 100) -> Explanation {
   var lessons = Lessons(stable)
-  _ = search.run(stable, edit lessons, [0], 100_000)
+  _ = search.run(stable, edit lessons, [0], 100_000, 0)
   id = lessons.learned.size - 1
   expect lessons.broken_by(id) == 0
   why(lessons, id, max_reasons)

@@ -104,7 +104,14 @@ pub fn refusal(before: [Release], after: [Release], budget: Int) -> Refusal? {
 
   at_risk = packages_at_risk(before, after)
   var known = Lessons(after)
-  findings = search.run(after, edit known, at_risk, budget)
+  var findings = search.run(after, edit known, at_risk, budget, filling_budget: budget / 2)
+
+  // A hard package can be easy beside the one before it, and filling may have taken that one away.
+  if findings.gave_up_on is not none and findings.has_filled {
+    known = Lessons(after)
+    findings = search.run(after, edit known, at_risk, budget, filling_budget: 0)
+  }
+
   broken = breakages(known)
   if findings.gave_up_on is not none { return Refusal { broken, gave_up_on: findings.gave_up_on } }
 

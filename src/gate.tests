@@ -333,3 +333,16 @@ test "packages that can't share an installation take no more of the budget than 
 
   expect retiring(stable, "musl", 300 * 7_000) is none
 }
+
+// The loft is easy in the installation that kde starts and the spare joins, and hopeless in any
+// other.
+test "what the order of uploads happens to make easy is still decided" {
+  var puzzle = model.pigeonholes(12)
+  var (loft, spare) = (puzzle.pop() else panic("it has a loft"), release("spare 1"))
+  spare.provides = Set.of(loft.requires.map(need => Text(need.name)))
+  spare.conflicts = List.filled_by(12, hole => notation.relation("hole{hole}"))
+  loft.requires.push(notation.relation("kde"))
+  stable =
+    shared_base() + all(["gnome 1, requires base-500, conflicts kde", "kde 1"]) + [spare, loft]
+  expect refusal(puzzle, puzzle + stable, 100_000) is none
+}

@@ -117,6 +117,13 @@ pub fn Lessons.learn(edit self, need: Need, obstacles: [Obstacle]) {
   @learned.push(lesson)
 }
 
+// A lesson only follows from earlier ones, so those that are kept can still be explained.
+pub fn Lessons.keep_first(edit self, count: Size) {
+  claim identical(@stable, old @stable)
+
+  @learned.truncate(count)
+}
+
 // No installation that has all of `packages` has `candidate` too.
 spec fn rules_out(stable: [Release], packages: Set<Size>, candidate: Size) -> Bool {
   every chosen: List<Size> {

@@ -13,7 +13,7 @@ import ./history
 import ./releases { Release, relation_count }
 import ./versions { Version }
 
-// The steps that the search may take for one batch, which is a second or two of work.
+// The steps that one search may take, which is a second or two of work.
 const search_budget = 20_000_000
 
 // Each promotion reads all of stable, even one that would make it smaller. So if stable outgrew a

@@ -16,6 +16,8 @@ pub data Findings {
   installations: List<List<Size>> = [],
   // The package that it was working on when its budget ran out.
   gave_up_on: Size? = none,
+  // Whether it decided any package ahead of its turn.
+  has_filled: Bool = false,
 }
 
 // The requirements before this one are all met. `choice` is a position in `Search.chosen`.
@@ -43,16 +45,25 @@ type Search {
   // How many lessons each package is in.
   troubles: List<Int>,
   steps_left: Int,
+  // `fill` has a budget of its own, so that a package is never given up on because that was tried.
+  filling_steps_left: Int,
 }
 
 type Outcome = added | blocked | out_of_steps
 
-// Decides each of `wanted`, in about `budget` steps at most. `lessons` has to be new, and ends up
-// with one for each package that's broken.
+// Decides each of `wanted`, in about `budget` steps at most, and `filling_budget` for `fill`.
+// `lessons` has to be new, and ends up with one for each package that's broken.
 //
 // Each package is added to the installation that's already there, so what many of them require is
-// worked out once. Only if that's blocked does the package get an installation of its own.
-pub fn run(stable: [Release], edit lessons: Lessons, wanted: [Size], budget: Int) -> Findings {
+// worked out once. Only if that's blocked does the package start another. The last one is filled
+// first, or packages that need two rivals by turns would each start one.
+pub fn run(
+  stable: [Release],
+  edit lessons: Lessons,
+  wanted: [Size],
+  budget: Int,
+  filling_budget: Int,
+) -> Findings {
   proved require identical(lessons.stable, stable) and lessons.learned.is_empty()
   claim identical(lessons.stable, old lessons.stable)
   claim if budget >= simple.enough_steps(stable)
@@ -71,10 +82,12 @@ pub fn run(stable: [Release], edit lessons: Lessons, wanted: [Size], budget: Int
     waiting: List.filled(stable.size, []),
     troubles: List.filled(stable.size, 0),
     steps_left: budget,
+    filling_steps_left: filling_budget,
   }
 
   var findings = Findings {}, is_covered = List.filled(stable.size, false)
-  for package in wanted {
+  var steps_at_start = budget
+  for at, package in wanted {
     // `enough_steps` covers what's set aside for every package, so there are steps to spare at
     // first.
     invariant if is_easy { search.is_calm(lessons) and search.spare_steps() >= 0 }
@@ -82,6 +95,10 @@ pub fn run(stable: [Release], edit lessons: Lessons, wanted: [Size], budget: Int
     if is_covered[package] or search.places[package] is not none { continue }
     var outcome = search.add(edit lessons, package)
     if outcome == :blocked and search.verdicts[package] is none {
+      size = search.chosen.size
+      search.fill(edit lessons, wanted[at + 1..], is_covered, steps_at_start - search.steps_left)
+      if search.chosen.size > size { findings.has_filled = true }
+      steps_at_start = search.steps_left
       installation = search.take_installation()
       for member in installation { is_covered[member] = true }
       findings.installations.push(installation)
@@ -96,6 +113,57 @@ pub fn run(stable: [Release], edit lessons: Lessons, wanted: [Size], budget: Int
 
   findings.installations.push(search.take_installation())
   findings
+}
+
+// Adds those of `later` that fit, so that they don't have to build this installation again. That
+// took `cost` steps, and this stops once it has spent a quarter as many without adding one. So it
+// takes little time where nothing fits.
+fn Search.fill(edit self, edit lessons: Lessons, later: [Size], is_covered: [Bool], cost: Int) {
+  from constants
+  claim identical(lessons.stable, old lessons.stable)
+
+  (own_steps, lesson_count) = (@steps_left, lessons.learned.size)
+  var patience = cost / 4
+  for package in later {
+    allowed = min(patience, @filling_steps_left)
+    if allowed <= 0 { break }
+
+    @steps_left = allowed - 1
+    size = @chosen.size
+    if not is_covered[package] and @places[package] is none {
+      if @add(edit lessons, package) == :out_of_steps { @undo_to(size) }
+    }
+
+    spent = allowed - @steps_left
+    @filling_steps_left -= spent
+    patience = if @chosen.size > size { cost / 4 } else { patience - spent }
+  }
+
+  // What it learned is mostly about this installation, and could hide a more useful lesson later.
+  @forget_lessons(edit lessons, lesson_count)
+  @steps_left = own_steps
+}
+
+// Keeps only the first `count` lessons.
+fn Search.forget_lessons(edit self, edit lessons: Lessons, count: Size) {
+  from constants
+  claim identical(lessons.stable, old lessons.stable)
+
+  var involved = Set<Size>()
+  for lesson in lessons.learned[count..] {
+    if lesson.packages is [broken] { @verdicts[broken] = none }
+    for package in lesson.packages {
+      @troubles[package] -= 1
+      involved.add(package)
+    }
+  }
+
+  for package in involved {
+    @filling_steps_left -= @waiting[package].size
+    @waiting[package].retain(id => id < count)
+  }
+
+  lessons.keep_first(count)
 }
 
 // Adds a package and all that it needs. If it's blocked, the chosen packages are as they were.

@@ -8,7 +8,7 @@ fn everything(stable: [Release]) -> List<Size> { List.filled_by(stable.size, at 
 // Also expects a valid installation for each package that isn't broken.
 fn broken_in(stable: [Release], budget: Int = 1_000_000) -> List<Size> {
   var lessons = Lessons(stable)
-  findings = run(stable, edit lessons, everything(stable), budget)
+  findings = run(stable, edit lessons, everything(stable), budget, budget / 2)
   expect findings.gave_up_on is none
   expect findings.installations.all(chosen => installs.can_install_together(stable, chosen))
 
@@ -75,7 +75,8 @@ test "it solves a small puzzle, and gives up on a large one" {
 
   stable = model.pigeonholes(12)
   var lessons = Lessons(stable)
-  expect run(stable, edit lessons, everything(stable), 100_000).gave_up_on == stable.size - 1
+  expect run(stable, edit lessons, everything(stable), 100_000, 50_000).gave_up_on
+    == stable.size - 1
 }
 
 test "what's learned about one package doesn't slow down the next" {
@@ -120,4 +121,21 @@ test "a whole distribution takes a few dozen steps for each package" {
 test "so do very many packages that all conflict with each other" {
   rivals = List.filled_by(10_000, at => release("p{at} 1, provides mail, conflicts mail"))
   expect broken_in(rivals, 300_000) == []
+}
+
+// These are too small to be filled by themselves, so each first gets a long chain.
+test "filling an installation changes no answer" {
+  var rng = random.new(2), filled = 0
+  for _ in 0..1_000 {
+    small = model.any_repository(edit rng)
+    length = rng.below(60)
+    stable =
+      List.filled_by(length, at => release("link{at} 1, requires link{(at + 1) % length}")) + small
+    expect broken_in(stable) == model.broken(small).map(package => Size(length + package))
+
+    var lessons = Lessons(stable)
+    filled += Int(run(stable, edit lessons, everything(stable), 100_000, 50_000).has_filled)
+  }
+
+  expect filled > 200
 }
