@@ -123,6 +123,30 @@ test "changing ADMIN_TOKEN ends the last one" {
   })
 }
 
+test "an administrator who was added with a stolen ADMIN_TOKEN can be found" {
+  with_server(() => {
+    ann = add_maintainer("ann")
+    eve = with_token("eve", add_account(admin(), "eve", "administrator").text_at("token"))
+    expect add_account(eve, "bea", "administrator").status() == 201
+    Keys.put("ADMIN_TOKEN", "another token for the admin".bytes)
+    scenarios.start([])
+
+    owner = with_token("admin", "another token for the admin")
+    three = `{"name":"admin","role":"administrator"},{"name":"ann","role":"maintainer"},`
+      + `{"name":"eve","role":"administrator"}`
+    bea = `{"name":"bea","role":"administrator"}`
+    for client in [owner, eve] {
+      expect client.get("/accounts").status() == 200
+      expect client.get("/accounts").json_at("items") == "[{three},{bea}]"
+    }
+
+    first = owner.get("/accounts?limit=3")
+    expect first.json_at("items") == "[{three}]"
+    expect owner.get("/accounts?after={first.text_at("next")}").json_at("items") == "[{bea}]"
+    expect ann.get("/accounts").status() == 403 and anonymous().get("/accounts").status() == 401
+  })
+}
+
 test "nobody else can tell anything about a token" {
   set_time_limit(5m)
   two_worlds.run(with_server, worlds => {
