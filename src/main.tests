@@ -147,6 +147,35 @@ test "an administrator who was added with a stolen ADMIN_TOKEN can be found" {
   })
 }
 
+test "whoever adds an account, it's listed once, in its turn and with its role" (seed: u16) {
+  with_server(() => {
+    var rng = random.new(u64(seed)), admins: List<TestClient> = [admin()]
+    var expected: List<Text> = ["admin administrator"]
+    for at in 0..rng.below(8) {
+      name = "{rng.below(10)}-{at}"
+      role: Str = if rng.below(2) == 0 { "administrator" } else { "maintainer" }
+      var token = add_account(admins[rng.below(admins.size)], name, role).text_at("token")
+      if rng.below(2) == 0 { token = replace_token(name).text_at("token") }
+      if role == "administrator" { admins.push(with_token(name, token)) }
+      expected.push("{name} {role}")
+    }
+
+    (client, limit) = (admins[rng.below(admins.size)], 1 + rng.below(4))
+    var found = List<Text>(), after: Text = ""
+    loop {
+      reply = client.get("/accounts?limit={limit}&after={after}")
+      expect reply.status() == 200
+      page = json.parse(reply.body)
+      found.extend(
+        page.at("items").items().map(it => "{it.at("name").text()} {it.at("role").text()}")
+      )
+      after = page.at("next").opt_text() else break
+    }
+
+    expect found == expected
+  })
+}
+
 test "nobody else can tell anything about a token" {
   set_time_limit(5m)
   two_worlds.run(with_server, worlds => {
