@@ -52,7 +52,7 @@
   turn on each of its packages.
 - While a proposal's promotion is being judged, whatever would change its approvals or its state waits
   for it. So does a change to an open proposal that shares one of its versions.
-- Everyone who is signed in can read the whole repository.
+- Everyone who is signed in can read the whole repository. Only an administrator lists the accounts.
 - Replacing a token is how to revoke one. It waits for that token's writes that are under way, and
   the rest get 401.
 - Names are 1 to 100 of a-z, 0-9, `+`, `-`, `.`, `_` and single spaces, and start with a letter or digit.

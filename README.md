@@ -60,6 +60,7 @@ one, unless it would take over 10,000 sentences.
 | Route | Who | |
 |-|-|-|
 | `POST /accounts` | Administrator | Adds a `maintainer` or an `administrator`, and shows their token once |
+| `GET /accounts` | Administrator | Each account's `name` and `role`, oldest first |
 | `POST /accounts/:name/token` | Administrator | Replaces a token. For `admin`, it gets 409 `token_is_a_setting` |
 | `PUT /packages/:name` | Administrator | Creates a package, or hands it to another maintainer |
 | `POST /packages/:name/versions` | Its maintainer | Uploads a version to testing |
@@ -78,7 +79,7 @@ one, unless it would take over 10,000 sentences.
 | `GET /promotions?package=`, `/promotions/:id` | Signed in | The history of promotions and retirements |
 | `GET /healthz` | Anyone | Whether the server is up |
 
-The four lists take `limit`, and `after` with the last page's `next`.
+The five lists take `limit`, and `after` with the last page's `next`.
 
 A version is one to three numbers, compared from the left, and `2` is `2.0.0`. A `range` may have
 any of `at_least`, `above`, `at_most` and `below`. Stable holds one version of each package.
@@ -102,6 +103,23 @@ promotion or a list of dependents takes a few seconds and up to 1 GiB of memory,
 replaces everything takes up to 2 GiB. A check of a proposal takes as much. Each copy of the server
 runs one promotion, one check and two such lists at once.
 
+## If `ADMIN_TOKEN` is stolen
+
+Changing it isn't enough. The thief may have added administrators, and taken over any other account by
+replacing its token.
+
+1. Change `ADMIN_TOKEN`, and restart every copy of the server.
+2. Read every page of `GET /accounts`. Replace the token of each administrator but `admin`, even those
+   that you know, and keep the new tokens to yourself.
+3. Check that each new token still signs in, and then list the accounts again. If one doesn't, or
+   there's a new administrator, the thief was still at work, so go back to step 2.
+4. Replace every maintainer's token, which also ends their approvals in open proposals.
+5. `admin`'s own approvals stay. Withdraw them, or cancel those proposals, from `GET /proposals?state=open`.
+6. Check who maintains what in `GET /packages`, and hand back any package that was taken. Look in
+   `GET /promotions` and `GET /versions?area=testing` for what the thief did, which may be in anyone's name.
+7. Give the new tokens to the people that you know. An account can't be deleted, but nobody can use one
+   whose token you've thrown away.
+
 ## Proposals
 
 A proposal is a batch that may hold several maintainers' packages. A *member* is anyone who now
@@ -117,7 +135,7 @@ It needn't be safe when it's opened, and a check shows who else has to join.
 An approval covers the versions whose packages the caller maintains at that moment, in that proposal
 alone. While the proposal is open, it ends if the package is handed to someone else, even if it's then
 handed back, or if the approver's token is replaced. **Changing `ADMIN_TOKEN` doesn't end `admin`'s
-approvals.** If that token was stolen, withdraw them, or cancel those proposals.
+approvals.**
 
 Refusals come in this order: 404, 403 `not_yours`, 409 `not_open`, and then the rest. Promoting gets 409
 `not_approved`, with `waiting_for`, until every version is approved. It's then judged like any batch,
@@ -286,8 +304,9 @@ so restore a whole dump into an empty database.
 - That one of a refusal's explanations is whole, and is enough by itself for the model to find that
   package broken.
 - That dependents are listed once each and nearest first, and that `through` is on a shortest way.
-- Signing in, that only an administrator adds accounts and assigns packages, and that neither a reply
-  to someone else nor the database gives a token away.
+- Signing in, that only an administrator adds accounts, lists them and assigns packages, and that the
+  list has every account.
+- That neither a reply to someone else nor the database gives a token away.
 - That changing `ADMIN_TOKEN` ends the last one, and that a request to replace it is refused and saves
   nothing.
 - That a replaced token saves nothing, even by a request that had begun, and that a stream of writes

@@ -88,6 +88,11 @@ Accounts is tables.Unowned {
 
 pub fn accounts() -> sql.Rows<Account> { Accounts.readable() }
 
+// Only an administrator sees who has which role.
+pub fn accounts_with_roles(admin: Staff<Login>) -> sql.Rows<Accounts> {
+  Accounts.whole().for_staff(admin).read_only()
+}
+
 pub fn accounts_for_admin(admin: Staff<Login>) -> sql.Writable<Accounts, sql.Everyone> {
   Accounts.whole().for_staff(admin)
 }

@@ -1,9 +1,11 @@
-// Administrators add accounts, and hand out their tokens.
+// Administrators add and list accounts, and hand out their tokens.
 import error
 import json { Json }
+import sql { Row }
 import server/auth
-import server/db { Tx }
+import server/db { Page, Tx }
 import server/http { Staff }
+import server/owned
 import server/verbs { Verbs }
 import ./access { Login, Role }
 import ./names { Name }
@@ -11,6 +13,7 @@ import ./names { Name }
 pub fn add_routes(edit router: http.Router<Login>) {
   router.change("POST /accounts", add_account)
   router.change("POST /accounts/:name/token", replace_token)
+  router.query("GET /accounts", list)
 }
 
 data NewAccount is Json { name: Name, role: Role }
@@ -48,4 +51,13 @@ fn replace_token(admin: Staff<Login>, edit tx: Tx, name: Name) -> http.Response 
     "update {access.accounts_for_admin(admin)} set token_hash = {token.hash} where id = {id}"
   )
   http.json_with_token(201, "token", token)
+}
+
+data Listed is Row { id: Int = 0, name: Text, role: Role }
+Listed is Json { skip id }
+
+// Oldest first.
+fn list(admin: Staff<Login>, edit tx: Tx, paging: owned.Wanted<500>) -> Page<Listed> {
+  rows: sql.Rows<Listed> = "select id, name, role from {access.accounts_with_roles(admin)}"
+  tx.page<Listed>(rows, "id", paging.page())
 }

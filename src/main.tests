@@ -2077,12 +2077,13 @@ fn set_up_maintainer(name: Str) -> Customer {
   _ = withdraw(client, dropped)
   _ = cancel(client, dropped)
   _ = client.get("/proposals?after={client.get("/proposals?limit=1").text_at("next")}")
+  _ = admin().get("/accounts?after={admin().get("/accounts?limit=1").text_at("next")}")
   _ = client.get("/packages/{name}-lib/dependents")
   _ = client.get("/packages/{name}-lib/versions/1")
   Customer {
     people: [client],
     staff: [admin()],
-    refused: [(client, "POST /accounts/*"), (client, "PUT /packages/*")],
+    refused: [(client, "GET /accounts"), (client, "POST /accounts/*"), (client, "PUT /packages/*")],
     never_changes: [
       ([client], "select id, name, role, token_hash::text from account"),
       ([client], "select * from package"),
@@ -2098,7 +2099,8 @@ fn set_up_maintainer(name: Str) -> Customer {
   }
 }
 
-// This finds each route by itself, including any that's added later. Everyone may read everything.
+// This finds each route by itself, including any that's added later. Everyone may read everything
+// but the accounts.
 test "no route lets a maintainer change accounts, ownership or another's package" {
   set_time_limit(5m)
   access_test.run(with_server, set_up_maintainer, [:shared("/*")], read_rows: test_db.rows)
