@@ -147,7 +147,8 @@ because another promotion took one of its versions out of testing. It then keeps
 approvals for good, and waits for nobody.
 
 With 10,000 versions, promoting one takes about two seconds, and any other call one or less. With
-28,000, which is all that fit in a request, that's six seconds and two.
+28,000, which is all that fit in a request, that's six seconds and two. A page of proposals takes no longer
+for their being large.
 
 ## Retiring a version
 

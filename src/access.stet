@@ -323,6 +323,12 @@ pub fn proposal_to_cancel(
   Proposals.rows().where("id = {id}")
 }
 
+// Only the database's triggers write to this.
+pub type Members {}
+Members is tables.Shared { name = "member" }
+
+pub fn members() -> sql.Rows<Members> { Members.rows().read_only() }
+
 pub type ProposedVersions {}
 
 ProposedVersions is tables.Shared {

@@ -383,5 +383,83 @@ pub Migrations is db.Schema {
         """,
     ),
     db_rules.drop("version_only_moves_forward"),
+
+    // For each member of an open proposal, how many of its versions they maintain and have
+    // approved. A list reads this in place of the versions. A row only changes under its proposal's
+    // lock.
+    //
+    // `account_id` has no foreign key, whose locks would let others put off a token's replacement.
+    db.step(
+      "create_member",
+      """
+        lock table package, proposal, proposed_version in exclusive mode;
+        create table member (
+          proposal_id bigint not null references proposal,
+          account_id bigint not null,
+          maintained bigint not null default 0,
+          approved bigint not null default 0,
+          primary key (proposal_id, account_id));
+        create index member_by_account on member (account_id, proposal_id);
+        insert into member (proposal_id, account_id, maintained, approved)
+        select proposal.id, maintainer_id, count(*), count(*) filter (where approved_by = maintainer_id)
+        from proposal join proposed_version on proposal_id = proposal.id
+        join version on version.id = version_id join package on package.id = package_id
+        where state = 'open' group by 1, 2;
+
+        create function count_members() returns trigger language plpgsql as $$ begin
+          insert into member (proposal_id, account_id, maintained)
+          select proposal_id,
+            (select maintainer_id from package
+              where id = (select package_id from version where id = added.version_id)),
+            count(*)
+          from added group by 1, 2
+          on conflict (proposal_id, account_id)
+            do update set maintained = member.maintained + excluded.maintained;
+          return null;
+        end $$;
+        create trigger count_members after insert on proposed_version referencing new table as added
+          for each statement execute function count_members();
+
+        create function count_approvals() returns trigger language plpgsql as $$ begin
+          insert into member (proposal_id, account_id, approved)
+          select proposal_id, approved_by, sum(change)
+          from (select *, -1 as change from earlier union all select *, 1 from changed) changes
+          where approved_by is not null group by 1, 2
+          on conflict (proposal_id, account_id)
+            do update set approved = member.approved + excluded.approved;
+          return null;
+        end $$;
+        create trigger count_approvals after update on proposed_version
+          referencing old table as earlier new table as changed
+          for each statement execute function count_approvals();
+
+        create or replace function handover_ends_approvals() returns trigger language plpgsql as $$
+        declare
+          versions bigint[] := array(select id from version where package_id = new.id);
+          locked bigint[] := array(
+            select id from proposal where state = 'open' and id in (
+              select proposal_id from proposed_version where version_id = any(versions))
+            order by id for no key update);
+        begin
+          update proposed_version set approved_by = null
+          where proposal_id = any(locked) and version_id = any(versions) and approved_by is not null;
+          insert into member (proposal_id, account_id, maintained)
+          select proposal_id, account_id, sum(change)
+          from proposed_version,
+            (values (old.maintainer_id, -1), (new.maintainer_id, 1)) changes (account_id, change)
+          where proposal_id = any(locked) and version_id = any(versions) group by 1, 2
+          on conflict (proposal_id, account_id)
+            do update set maintained = member.maintained + excluded.maintained;
+          return null;
+        end $$;
+
+        create function dismiss_members() returns trigger language plpgsql as $$ begin
+          delete from member where proposal_id = new.id;
+          return new;
+        end $$;
+        create trigger dismiss_members before update on proposal for each row
+          when (new.state <> old.state) execute function dismiss_members()
+        """,
+    ),
   ]
 }

@@ -1419,6 +1419,32 @@ test "no list of proposals takes longer for their having more versions" {
   })
 }
 
+test "proposals that an older build saved wait for the same people" {
+  inserts: List<Sql> = [
+    "insert into account (name, role) values ('ann', 'maintainer'), ('bob', 'maintainer')",
+    "insert into package (name, maintainer_id) values ('a', 2), ('b', 3), ('c', 3)",
+    """
+      insert into version (package_id, number, area, uploaded_by)
+      select id, '1.0.0', 'testing', maintainer_id from package order by id
+      """,
+    """
+      with made as (insert into proposal (opened_by) values (2), (2), (2))
+      insert into proposed_version (proposal_id, version_id, approved_by)
+      values (1, 1, 2), (1, 2, 3), (1, 3, null), (2, 1, 2), (2, 2, 3), (3, 1, 2), (3, 2, null)
+      """,
+    "update proposal set state = 'cancelled' where id = 3",
+  ]
+
+  test_db.run(main, database.Migrations.steps[..42], inserts: inserts, () => {
+    expect [1, 2, 3].map(id => waiting_for(proposal(id)).join(" ")) == ["bob", "", ""]
+    expect proposal_ids("waiting_for=bob") == [1] and proposal_ids("waiting_for=ann") == []
+
+    expect replace_token("ann").status() == 201 and proposal_ids("waiting_for=ann") == [1, 2]
+    expect [1, 2, 3].map(id => approvers(proposal(id)).join(" ")) == ["- bob -", "- bob", "ann -"]
+    expect assign(admin(), "c", "ann").status() == 200 and proposal_ids("waiting_for=bob") == []
+  })
+}
+
 const version_is_proposed_with_its_proposal: Str = "RG004"
 const closed_proposal_keeps_its_approvals: Str = "RG005"
 const proposal_moves_whole: Str = "RG006"

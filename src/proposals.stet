@@ -49,18 +49,23 @@ data Summary is Json, Row {
   waiting_for: List<Text>,
 }
 
+data Awaited is Row { proposal_id: Int, name: Text }
+
+// Whom each proposal waits for. One that isn't open has no rows in `members`.
+fn awaited() -> sql.Rows<Awaited> {
+  """
+    select member.proposal_id, account.name
+    from {access.members()} join {access.accounts()} on account.id = member.account_id
+    where member.approved < member.maintained
+    """
+}
+
 fn summaries() -> sql.Rows<Summary> {
   """
     select proposal.id, opener.name as opened_by, proposal.state, promotion.id as promotion,
       array(
-        select account.name from {access.accounts()}
-        where proposal.state = 'open' and account.id in (
-          select package.maintainer_id from {access.proposed_versions()}
-          join {access.versions()} on version.id = proposed_version.version_id
-          join {access.packages()} on package.id = version.package_id
-          where proposed_version.proposal_id = proposal.id
-            and proposed_version.approved_by is distinct from package.maintainer_id)
-        order by account.name collate "C"
+        select awaited.name from {awaited()} awaited where awaited.proposal_id = proposal.id
+        order by awaited.name collate "C"
       ) as waiting_for
     from {access.proposals()} join {access.accounts()} opener on opener.id = proposal.opened_by
     left join {access.promotions()} on promotion.proposal_id = proposal.id
@@ -129,7 +134,9 @@ fn list(
   var rows = summaries()
   if filter.state is some(state) { rows = rows.where("state = {state}") }
   if filter.waiting_for is some(name) {
-    rows = rows.where("state = 'open' and {name} = any(waiting_for)")
+    rows = rows.where(
+      "id in (select awaited.proposal_id from {awaited()} awaited where awaited.name = {name})"
+    )
   }
 
   tx.page<Summary>(rows, "id", paging.page())
