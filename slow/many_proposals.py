@@ -1,7 +1,7 @@
 #!/usr/bin/env python3
-"""Ann opens and approves 400 proposals of 10,000 packages, which holds nobody up.
+"""Ann opens and approves 400 proposals of 10,000 packages, which holds up no list and no new token.
 
-ROUNDS sets how many she opens. With 0, it takes about a minute.
+ROUNDS sets how many she opens. With 0, it only tries the lists, and takes about a minute.
 """
 import os
 import sys
@@ -22,9 +22,9 @@ def batch(packages):
 with running() as server, ThreadPoolExecutor(4) as pool:
     tokens = {name: server.add_maintainer(name) for name in ["ann", "bob", "cy", "dee"]}
 
-    def timed(limit, method, path):
+    def timed(limit, method, path, token=ADMIN):
         start = time.monotonic()
-        status, reply = server.call(ADMIN, method, path)
+        status, reply = server.call(token, method, path)
         seconds = time.monotonic() - start
         print(f"{method} {path}: {status} in {seconds:.2f} s", flush=True)
         assert status in (200, 201) and seconds <= limit, str(reply)[:500]
@@ -59,3 +59,28 @@ with running() as server, ThreadPoolExecutor(4) as pool:
     assert listed("waiting_for=cy") == listed("waiting_for=ann") == ([], False)
     assert listed("waiting_for=dee") == ([large] + small[:499], True)
     assert listed("") == listed("state=open") == ((approved + [large] + small)[:500], True)
+
+    if ROUNDS:
+        first, second, last = [f"/proposals/{approved[at]}" for at in (0, 1, -1)]
+        server.must(tokens["ann"], "POST", f"{first}/cancel")
+        ann = timed(10, "POST", "/accounts/ann/token")["token"]
+        assert server.promote(tokens["ann"], anns[:1], "1")[0] == 401
+
+        def shown(path):
+            reply = server.must(ann, "GET", path)
+            approvers = {it.get("approved_by") for it in reply["versions"]}
+            return reply["state"], reply["waiting_for"], approvers
+
+        assert shown(first) == ("cancelled", [], {"ann"})
+        for path in [second, last]:
+            assert shown(path) == ("open", ["ann"], {None})
+            status, reply = server.call(ann, "POST", f"{path}/promote")
+            assert (status, reply["code"]) == (409, "not_approved")
+
+        assert server.must(ann, "POST", f"{last}/approval")["waiting_for"] == []
+        assert shown(second) == ("open", ["ann"], {None})
+        assert listed("waiting_for=ann") == (approved[1:-1], False)
+
+        # This makes all of the rest stale, and they stay as they were.
+        timed(10, "POST", f"{last}/promote", ann)
+        assert shown(second) == ("stale", [], {None}) and shown(last) == ("promoted", [], {"ann"})
