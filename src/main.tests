@@ -1394,9 +1394,9 @@ test "a promotion doesn't wait for checks" {
   })
 }
 
-// Runs `action` while the tables that `statement` locks can't even be read, and expects it not to
-// wait. So its time can't depend on how much they hold.
-fn without_reading(statement: Sql, action: fn() -> Int) -> Int {
+// Runs `action` while `statement` holds its locks, and expects it not to wait. So its time can't
+// depend on how much they cover.
+fn without_waiting(statement: Sql, action: fn() -> Int) -> Int {
   while_uncommitted(statement, () => {
     start = Clock.monotonic()
     found = action()
@@ -1410,12 +1410,40 @@ test "no list of proposals takes longer for their having more versions" {
     _ = approve(team.ann, opened(team.ann, trio))
     for state in ["", "open"] {
       for (name, count) in [("", 1), ("ann", 0), ("bob", 1), ("dee", 0)] {
-        expect without_reading(
+        expect without_waiting(
           "lock table proposed_version, version, package",
           () => proposal_ids("state={state}&waiting_for={name}").size,
         ) == count
       }
     }
+  })
+}
+
+// This finds each table by itself, including any that's added later.
+const locking_all_but_accounts: Sql = """
+  do $$ begin execute (
+    select 'lock table ' || string_agg(tablename, ', ') from pg_tables
+    where schemaname = 'public' and tablename <> 'account');
+  end $$
+  """
+
+test "replacing a token reads nothing that the token could have saved" {
+  with_team(team => {
+    id = approved_trio(team)
+    expect without_waiting(locking_all_but_accounts, () => replace_token("bob").status()) == 201
+    expect not_approved(promote_proposal(team.ann, id)) == ["bob"]
+  })
+}
+
+// A replacement waits for the token's writes, and this is one that could be sent again and again.
+test "a promotion that's refused doesn't go through the other proposals of its versions" {
+  with_team(team => {
+    (id, other) = (opened(team.ann, ["ssl 3"]), opened(team.ann, trio))
+    expect approve(team.ann, id).status() == 200
+    expect without_waiting(
+      "select from proposal where id = {other} for update",
+      () => promote_proposal(team.ann, id).status(),
+    ) == 409
   })
 }
 
