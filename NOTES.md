@@ -25,7 +25,8 @@
 7. An uploaded version never changes and is never deleted. Replaying the history in order gives exactly
    what's in stable. It shows who approved each version of a proposal, and is never rewritten.
 8. A token is shown once, to the administrator who made it, and isn't stored.
-9. Once a token's replacement has been answered, nothing that the old token sent is saved.
+9. Nothing that a token has saved can keep it from being replaced. Once that's answered, nothing that
+   the old token sent is saved, and nothing is promoted on an approval that it gave.
 10. Stable never grows too large for a promotion to read, since it could then never be made smaller.
 11. Only the current `ADMIN_TOKEN` signs in as `admin`.
 12. Once a withdrawal, handover, token replacement or cancellation has been answered, nothing more is
@@ -51,10 +52,11 @@
   the ones that came before it. Opening, approving, withdrawing from and promoting a proposal take a
   turn on each of its packages.
 - While a proposal's promotion is being judged, whatever would change its approvals or its state waits
-  for it. So does a change to an open proposal that shares one of its versions.
+  for it.
 - Everyone who is signed in can read the whole repository. Only an administrator lists the accounts.
 - Replacing a token is how to revoke one. It waits for that token's writes that are under way, and
-  the rest get 401.
+  the rest get 401. It also waits for a change that's under way to a proposal that the account has
+  approved. With over 64 accounts, it may wait for one that another account has approved.
 - Names are 1 to 100 of a-z, 0-9, `+`, `-`, `.`, `_` and single spaces, and start with a letter or digit.
 - Testing accepts any version, even one that can't be installed or whose range holds no version.
 - A version that's lower than the stable one may be promoted. A superseded or retired one can't come

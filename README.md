@@ -11,9 +11,10 @@ can also *retire* a version from stable, if nothing there needs it.
 Build it with `stet release`, which writes the program to out/. It needs Postgres 14 or later, and
 creates its own tables. Any number of copies can share one database.
 
-**When you upgrade from a build that's older than retirements, stop its copies before anyone retires a
-version.** They'd show that as an empty promotion, and they can't read a retired version. One of their
-writes may fail while the tables are changed, and they won't start again afterward.
+**When you upgrade from a build that has no `GET /accounts`, stop its copies first.** They'd go on showing
+approvals that a new token has ended, and one that's older than retirements would show those as empty
+promotions. They won't start again afterward. The first start takes about a second for each million
+versions in open proposals.
 
 | Setting | |
 |-|-|
@@ -150,6 +151,10 @@ With 10,000 versions, promoting one takes about two seconds, and any other call 
 28,000, which is all that fit in a request, that's six seconds and two. A page of proposals takes no longer
 for their being large.
 
+Replacing a token takes a moment, however much it has opened or approved, once the writes that it waits
+for are over. A handover, and a promotion that makes proposals stale, take longer for each open proposal
+of their packages: about seven seconds for 100,000 small ones, or five for 400 of 10,000 versions.
+
 ## Retiring a version
 
 Retiring takes a version out of stable at once, and puts nothing in its place. It has no body, and
@@ -272,9 +277,9 @@ The proofs have these limits:
 - A proposal's versions and its opener never change, and it's never deleted. Once it isn't open, nor do
   its state and its approvals, which are the ones that the history shows.
 - A proposal has at most one promotion. That can't move some of its versions without the rest, or any
-  other, or one that its maintainer hasn't approved.
+  other, or one that its maintainer hasn't approved with their present token.
 - A handover or a new token ends approvals, and a promotion makes other proposals stale. The database
-  does these itself, so they also happen under a copy of the server that's older than proposals.
+  does these itself.
 
 The database doesn't check installability, so a promotion or a retirement that's written by hand skips
 the gate. It also has to take its id from `promotion_counter`, or the server's promotions fail once they
@@ -310,6 +315,8 @@ so restore a whole dump into an empty database.
 - That neither a reply to someone else nor the database gives a token away.
 - That changing `ADMIN_TOKEN` ends the last one, and that a request to replace it is refused and saves
   nothing.
+- That replacing a token reads nothing that it saved, and that no list of proposals reads their versions.
+  Random approvals, handovers and new tokens go through the whole server, beside a model.
 - That a replaced token saves nothing, even by a request that had begun, and that a stream of writes
   can't put off a token's replacement or a handover.
 - Who the history says made a promotion, what its routes show, and that each of the database's

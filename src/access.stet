@@ -79,7 +79,7 @@ pub fn take_token(edit tx: Tx, account_id: Int) {
 // Anyone who is signed in may read the whole repository.
 
 pub type Accounts {}
-pub data Account is Row { id: Int, name: Text }
+pub data Account is Row { id: Int, name: Text, token_number: Int }
 
 Accounts is tables.Unowned {
   name = "account"
@@ -280,21 +280,17 @@ pub fn lock_open_proposal(edit tx: Tx, id: Int) -> OpenProposal {
   _ = tx.one<Int>(
     "select id from {Proposals.rows()} where id = {id} and state = 'open' for no key update"
   ) else fail failures.not_open()
+  hold_approvers(edit tx, id)
   OpenProposal { id }
 }
 
-// Like `lock_open_proposal`, and also locks the ones that its promotion would make stale. If those
-// were left until later, they'd be locked out of order, and could deadlock with a token's
-// replacement.
-pub fn lock_proposal_and_rivals(edit tx: Tx, _: Turn, id: Int) -> OpenProposal {
-  locked = tx.all<Int>("""
-    select id from {Proposals.rows()} where state = 'open' and id in (
-      select rival.proposal_id from {ProposedVersions.rows()} rival where rival.version_id in (
-        select own.version_id from {ProposedVersions.rows()} own where own.proposal_id = {id}))
-    order by id for no key update
+// Keeps the tokens of those who have approved it from being replaced, until the transaction ends.
+// These are the locks that the database's `approver_lock` names.
+pub fn hold_approvers(edit tx: Tx, id: Int) {
+  tx.execute("""
+    select pg_advisory_xact_lock_shared(hashtextextended(current_schema() || '.approver', account_id % 64))
+    from {members()} where proposal_id = {id} and approved > 0
     """)
-  if not locked.has(id) { fail failures.not_open() }
-  OpenProposal { id }
 }
 
 pub fn proposal_to_promote(

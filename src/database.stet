@@ -461,5 +461,71 @@ pub Migrations is db.Schema {
           when (new.state <> old.state) execute function dismiss_members()
         """,
     ),
+
+    // A token may have given any number of approvals, so its replacement leaves them where they
+    // are. An account's tokens are numbered, and a member's approvals have lapsed if they were
+    // given with an earlier one. A proposal that closes notes whose had. An older build would show
+    // them as standing.
+    db.step(
+      "number_tokens",
+      "alter table account add column token_number bigint not null default 0",
+    ).block_rollback(),
+    db.step(
+      "number_members_tokens",
+      "alter table member add column token_number bigint not null default 0",
+    ),
+    db.step(
+      "add_lapsed_approvers",
+      "alter table proposal add column lapsed_approvers bigint[] not null default array[]::bigint[]",
+    ),
+    db_rules.on_update(
+      "lapsed_approval_promotes_nothing",
+      "proposal",
+      "new.state <> 'promoted' or cardinality(new.lapsed_approvers) = 0",
+    ),
+
+    // A replacement waits for whoever holds that approver. Advisory locks are given out in order,
+    // so others can't keep it waiting. Postgres only has room for so many, so accounts share 64.
+    db.step(
+      "new_token_lapses_approvals",
+      """
+        create function approver_lock(account_id bigint) returns bigint language sql stable
+          return hashtextextended(current_schema() || '.approver', account_id % 64);
+
+        drop trigger new_token_ends_approvals on account;
+        drop function new_token_ends_approvals;
+        create function number_token() returns trigger language plpgsql as $$ begin
+          perform pg_advisory_xact_lock(approver_lock(new.id));
+          new.token_number := old.token_number + 1;
+          return new;
+        end $$;
+        create trigger number_token before update on account for each row
+          when (new.token_hash is distinct from old.token_hash) execute function number_token();
+
+        create or replace function count_approvals() returns trigger language plpgsql as $$ begin
+          insert into member (proposal_id, account_id, approved, token_number)
+          select proposal_id, approved_by, sum(change),
+            case when max(change) = 1 then (select token_number from account where id = approved_by) else 0 end
+          from (select *, -1 as change from earlier union all select *, 1 from changed) changes
+          where approved_by is not null group by 1, 2
+          on conflict (proposal_id, account_id) do update set
+            approved = member.approved + excluded.approved,
+            token_number = greatest(member.token_number, excluded.token_number);
+          return null;
+        end $$;
+
+        create or replace function dismiss_members() returns trigger language plpgsql as $$ begin
+          perform pg_advisory_xact_lock_shared(approver_lock(account_id))
+          from member where proposal_id = new.id and approved > 0;
+          with gone as (delete from member where proposal_id = new.id returning *)
+          select array(
+            select account_id from gone
+            where approved > 0 and token_number < (select token_number from account where id = account_id))
+          into new.lapsed_approvers;
+          return new;
+        end $$
+        """,
+    ),
+    db.step("drop_proposed_by_approver", "drop index concurrently if exists proposed_by_approver"),
   ]
 }

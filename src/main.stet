@@ -36,6 +36,7 @@ claim never uses Db.write except [
   access.wait_for_turn,
   access.hold_token,
   access.take_token,
+  access.hold_approvers,
 ]
 
 claim never uses catalog.add except [uploads.upload]

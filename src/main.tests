@@ -1530,6 +1530,8 @@ test "the database itself refuses a proposal that's moved in part, or without ap
     expect_to_break(proposal_moves_once_approved, promoting_wget(alone, "promoted"))
     expect approve(team.bob, alone).status() == 200
     expect_to_break(proposal_moves_whole, promoting_wget(alone, "cancelled"))
+    expect replace_token("bob").status() == 201
+    expect_to_break("lapsed_approval_promotes_nothing", promoting_wget(alone, "promoted"))
   })
 }
 
@@ -1636,6 +1638,25 @@ test "a proposal that goes stale while a handover waits for it keeps its approva
     staling: Sql = "update proposal set state = 'stale'"
     expect while_uncommitted(staling, () => assign(admin(), "curl", "dee").status()) == 200
     expect approvers(proposal(id)) == ["bob", "cy", "ann"]
+  })
+}
+
+test "a proposal that closes while a token is being replaced shows what came first" {
+  with_team(team => {
+    (first, second) = (approved_trio(team), approved_trio(team))
+    cancellation: Sql = "update proposal set state = 'cancelled' where id = {first}"
+    expect while_uncommitted(cancellation, () => {
+      status = replace_token("bob").status()
+      expect proposal(first).text_at("state") == "cancelled"
+      status
+    }) == 201
+
+    expect while_uncommitted(storing_token("cy", "new"), () => cancel(admin(), second).status())
+      == 200
+
+    expect replace_token("ann").status() == 201
+    expect approvers(proposal(first)) == ["bob", "cy", "ann"]
+    expect approvers(proposal(second)) == ["-", "-", "ann"]
   })
 }
 

@@ -49,6 +49,22 @@ data Summary is Json, Row {
   waiting_for: List<Text>,
 }
 
+// A member approved with a token that has since been replaced.
+const has_lapsed: Sql = "member.approved > 0 and member.token_number < account.token_number"
+
+data Approver is Row { id: Int }
+
+// Those whose approvals in a proposal no longer count, or didn't when it closed.
+fn lapsed_approvers(id: Int) -> sql.Rows<Approver> {
+  """
+    select account.id
+    from {access.members()} join {access.accounts()} on account.id = member.account_id
+    where member.proposal_id = {id} and {has_lapsed}
+    union all
+    select unnest(proposal.lapsed_approvers) from {access.proposals()} where proposal.id = {id}
+    """
+}
+
 data Awaited is Row { proposal_id: Int, name: Text }
 
 // Whom each proposal waits for. One that isn't open has no rows in `members`.
@@ -56,7 +72,7 @@ fn awaited() -> sql.Rows<Awaited> {
   """
     select member.proposal_id, account.name
     from {access.members()} join {access.accounts()} on account.id = member.account_id
-    where member.approved < member.maintained
+    where (member.approved < member.maintained or ({has_lapsed}))
     """
 }
 
@@ -95,6 +111,7 @@ fn find(edit tx: Tx, id: Int) -> Proposal {
     join {access.packages()} on package.id = version.package_id
     join {access.accounts()} maintainer on maintainer.id = package.maintainer_id
     left join {access.accounts()} approver on approver.id = proposed_version.approved_by
+      and approver.id not in (select lapsed.id from {lapsed_approvers(id)} lapsed)
     where proposed_version.proposal_id = {id}
     order by package.name collate "C"
     """)
@@ -180,6 +197,7 @@ fn set_approver(edit tx: Tx, caller: SignedIn<Login>, id: Int, approver: Int?) -
   tx.execute("""
     update {access.own_approvals(member, proposal)} set approved_by = {approver}
     where approved_by is distinct from {approver}
+      or approved_by in (select lapsed.id from {lapsed_approvers(id)} lapsed)
     """)
   find(edit tx, id)
 }
@@ -254,7 +272,7 @@ fn try_to_promote(
   // Approvals, the batch and stable are read only once they're locked.
   claim before find(_, _) {
     (any access.lock_as_member(_, _, names) returned _ { names == packages })
-      and any access.lock_proposal_and_rivals(_, _, asked) returned _ { asked == id }
+      and any access.lock_open_proposal(_, asked) returned _ { asked == id }
   }
 
   claim before promotions.read_change(_, _) { access.wait_for_turn returned _ }
@@ -274,7 +292,7 @@ fn try_to_promote(
   access.hold_token(edit tx, caller.id)
   member = access.lock_as_member(edit tx, caller, packages)
   turn = access.wait_for_turn(edit tx, caller)
-  locked = access.lock_proposal_and_rivals(edit tx, turn, id)
+  locked = access.lock_open_proposal(edit tx, id)
 
   // Its maintainers and their approvals can't change between here and the commit.
   proposal = find(edit tx, id)
