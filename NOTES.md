@@ -1,11 +1,11 @@
 # Notes
 
 ## Open questions
-- **Should a version that others need be retirable?** The ticket for retiring doesn't list a refusal for
-  that, but SPEC.md and rule 1 say that stable stays installable. So the gate judges a retirement, and
-  can refuse it with 409 `would_break` or `undecided`. A harmful version that others need can still be
-  covered with an empty one, so long as its number and its virtual names meet their requirements. One
-  that they pin exactly stays until they're replaced or retired.
+- **Should replacing a token stop its writes that are under way, and not wait for them?** It waits, as it
+  always has. So one slow write can hold it past ten seconds, such as a promotion that makes 200,000
+  proposals stale, or a flood of large requests. If it gets 503, send it again.
+- **Should a handover be safe from very many proposals too?** It updates each open proposal of its package,
+  so with some 400,000 of those it gets 503 until some are cancelled. There are no quotas to prevent that.
 
 ## What must always hold
 1. After every promotion, drop-in or not, and every retirement, each stable package can be installed
@@ -62,6 +62,10 @@
 - A version that's lower than the stable one may be promoted. A superseded or retired one can't come
   back, so to roll back, upload it again under a new number.
 - A version only leaves stable by being replaced or retired.
+- A version that others need can't be retired. It gets 409 `would_break` or `undecided`, after the other
+  refusals. If their maintainer won't give way, an administrator hands them over.
+- A harmful version can be covered with an empty one that meets the same requirements. If others pin it
+  exactly, one that provides its own name does that.
 - Versions are retired one at a time, dependents first. Of packages that need each other, one first has
   to be replaced with a version that doesn't.
 - A retirement waits in the promotions' queue, so it may get `busy` in place of any other refusal. A
@@ -79,5 +83,6 @@
 - If the search gave up, `undecided` names where, and more may break than is listed.
 - Refused batches and retirements aren't in the history. A batch that's sent again after it went through
   gets 409 `not_in_testing`. The `idempotency-key` header is ignored.
+- A route that takes no body ignores one.
 - A proposal that's sent twice is opened twice.
 - A batch or a new proposal may be up to 1 MiB, and any other request 64 KiB.

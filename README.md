@@ -134,7 +134,8 @@ It needn't be safe when it's opened, and a check shows who else has to join.
 ```
 
 An approval covers the versions whose packages the caller maintains at that moment, in that proposal
-alone. While the proposal is open, it ends if the package is handed to someone else, even if it's then
+alone. **It can't be narrowed by naming some in a body, since a route that takes no body ignores one.**
+While the proposal is open, it ends if the package is handed to someone else, even if it's then
 handed back, or if the approver's token is replaced. **Changing `ADMIN_TOKEN` doesn't end `admin`'s
 approvals.**
 
@@ -175,7 +176,8 @@ A retirement takes its turn with the promotions, and may get 503 `busy` as they 
 
 **Last, the gate judges it, since stable has to stay installable.** If other packages couldn't be
 installed without it, it gets 409 `would_break`, which names them and their maintainers. Have those
-retired or replaced first. Only its dependents are searched, so it can only be `undecided` if it has some.
+retired or replaced first. If their maintainer won't give way, an administrator hands them over.
+Only its dependents are searched, so it can only be `undecided` if it has some.
 It takes about as long as promoting one package, and as much memory.
 
 ## Drop-ins, and batches that can't be decided

@@ -1157,6 +1157,14 @@ test "a member approves and withdraws all of their own versions, in one proposal
   })
 }
 
+test "a body doesn't narrow an approval" {
+  with_team(team => {
+    id = opened(team.bob, ["curl 8", "wget 1"])
+    expect approvers(team.bob.post("/proposals/{id}/approval", batch_body(["curl 8"])))
+      == ["bob", "bob"]
+  })
+}
+
 test "a handover or a new token ends approvals in each open proposal, and in no other" {
   is_handover = each(true, false)
   with_team(team => {
@@ -1819,6 +1827,17 @@ test "a version isn't retired while others need it" {
     }
 
     expect area("stable") == "" and would_break(promote(team.bob, ["curl 8"])) == ["curl"]
+  })
+}
+
+test "a version that's pinned exactly can be covered by one that provides its name" {
+  with_server(() => {
+    (ann, bob) = (add_maintainer("ann"), add_maintainer("bob"))
+    expect ship(ann, "ann", ["ssl 1"]).status() == 201
+    expect ship(bob, "bob", ["curl 1, requires ssl >=1 <=1"]).status() == 201
+    expect would_break(retire(ann, "ssl 1")) == ["curl"]
+    expect would_break(ship(ann, "ann", ["ssl 1.0.1"])) == ["curl"]
+    expect ship(ann, "ann", ["ssl 1.0.2, provides ssl"]).status() == 201
   })
 }
 
