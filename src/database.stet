@@ -388,13 +388,14 @@ pub Migrations is db.Schema {
     // approved. A list reads this in place of the versions. A row only changes under its proposal's
     // lock.
     //
-    // `account_id` has no foreign key, whose locks would let others put off a token's replacement.
+    // It has no foreign keys. They'd slow a handover, and their locks on `account` would let others
+    // put off a token's replacement.
     db.step(
       "create_member",
       """
         lock table package, proposal, proposed_version in exclusive mode;
         create table member (
-          proposal_id bigint not null references proposal,
+          proposal_id bigint not null,
           account_id bigint not null,
           maintained bigint not null default 0,
           approved bigint not null default 0,
