@@ -346,3 +346,17 @@ test "what the order of uploads happens to make easy is still decided" {
     shared_base() + all(["gnome 1, requires base-500, conflicts kde", "kde 1"]) + [spare, loft]
   expect refusal(puzzle, puzzle + stable, 100_000) is none
 }
+
+// It takes as long to find that an app doesn't fit as it would to install its desktop.
+test "rivals are decided even if they only conflict at the bottom of long stacks" {
+  desktops = List.filled_by(each(2, 3, 6), at => "desktop{at}")
+  var stable = shared_base()
+  for name in desktops {
+    stable.push(release("{name}-0 1, requires base-500, provides toolkit, conflicts toolkit"))
+    stable.extend(List.filled_by(2_000, at => release("{name}-{at + 1} 1, requires {name}-{at}")))
+    stable.push(release("{name} 1, requires {name}-2000"))
+  }
+
+  stable.extend(apps_by_turns(9_000, desktops.map(name => name[..])))
+  expect retiring(stable, "musl") is none and retiring(stable.reversed(), "musl") is none
+}

@@ -95,8 +95,11 @@ pub fn run(
     if is_covered[package] or search.places[package] is not none { continue }
     var outcome = search.add(edit lessons, package)
     if outcome == :blocked and search.verdicts[package] is none {
+      // A few rivals only need a few installations, so the first ones are worth more trouble.
+      (cost, count) = (steps_at_start - search.steps_left, 1 + findings.installations.size)
+      patience = max(cost, filling_budget / count / count) / 4
       size = search.chosen.size
-      search.fill(edit lessons, wanted[at + 1..], is_covered, steps_at_start - search.steps_left)
+      search.fill(edit lessons, wanted[at + 1..], is_covered, patience)
       if search.chosen.size > size { findings.has_filled = true }
       steps_at_start = search.steps_left
       installation = search.take_installation()
@@ -115,17 +118,16 @@ pub fn run(
   findings
 }
 
-// Adds those of `later` that fit, so that they don't have to build this installation again. That
-// took `cost` steps, and this stops once it has spent a quarter as many without adding one. So it
-// takes little time where nothing fits.
-fn Search.fill(edit self, edit lessons: Lessons, later: [Size], is_covered: [Bool], cost: Int) {
+// Adds those of `later` that fit, so that they don't have to build this installation again. It stops
+// once it has taken `patience` steps without adding one, so it costs little where nothing fits.
+fn Search.fill(edit self, edit lessons: Lessons, later: [Size], is_covered: [Bool], patience: Int) {
   from constants
   claim identical(lessons.stable, old lessons.stable)
 
   (own_steps, lesson_count) = (@steps_left, lessons.learned.size)
-  var patience = cost / 4
+  var wasted = 0
   for package in later {
-    allowed = min(patience, @filling_steps_left)
+    allowed = min(patience - wasted, @filling_steps_left)
     if allowed <= 0 { break }
 
     @steps_left = allowed - 1
@@ -136,7 +138,7 @@ fn Search.fill(edit self, edit lessons: Lessons, later: [Size], is_covered: [Boo
 
     spent = allowed - @steps_left
     @filling_steps_left -= spent
-    patience = if @chosen.size > size { cost / 4 } else { patience - spent }
+    wasted = if @chosen.size > size { 0 } else { wasted + spent }
   }
 
   // What it learned is mostly about this installation, and could hide a more useful lesson later.

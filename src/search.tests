@@ -6,9 +6,9 @@ import ./notation { release }
 fn everything(stable: [Release]) -> List<Size> { List.filled_by(stable.size, at => Size(at)) }
 
 // Also expects a valid installation for each package that isn't broken.
-fn broken_in(stable: [Release], budget: Int = 1_000_000) -> List<Size> {
+fn broken_in(stable: [Release], budget: Int = 1_000_000, filling_budget: Int = 500_000) -> List<Size> {
   var lessons = Lessons(stable)
-  findings = run(stable, edit lessons, everything(stable), budget, budget / 2)
+  findings = run(stable, edit lessons, everything(stable), budget, filling_budget)
   expect findings.gave_up_on is none
   expect findings.installations.all(chosen => installs.can_install_together(stable, chosen))
 
@@ -123,18 +123,15 @@ test "so do very many packages that all conflict with each other" {
   expect broken_in(rivals, 300_000) == []
 }
 
-// These are too small to be filled by themselves, so each first gets a long chain.
-test "filling an installation changes no answer" {
+test "filling an installation changes no answer, wherever it runs out of steps" {
   var rng = random.new(2), filled = 0
-  for _ in 0..1_000 {
-    small = model.any_repository(edit rng)
-    length = rng.below(60)
-    stable =
-      List.filled_by(length, at => release("link{at} 1, requires link{(at + 1) % length}")) + small
-    expect broken_in(stable) == model.broken(small).map(package => Size(length + package))
+  for _ in 0..3_000 {
+    stable = model.any_repository(edit rng)
+    filling_budget = rng.below(200)
+    expect broken_in(stable, filling_budget: filling_budget) == model.broken(stable)
 
     var lessons = Lessons(stable)
-    filled += Int(run(stable, edit lessons, everything(stable), 100_000, 50_000).has_filled)
+    filled += Int(run(stable, edit lessons, everything(stable), 100_000, filling_budget).has_filled)
   }
 
   expect filled > 200
