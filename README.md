@@ -12,8 +12,8 @@ Build it with `stet release`, which writes the program to out/. It needs Postgre
 creates its own tables. Any number of copies can share one database.
 
 **When you upgrade from a build that has no `GET /accounts`, stop its copies first.** They'd go on showing
-approvals that a new token has ended, and one that's older than retirements would show those as empty
-promotions. They won't start again afterward. The first start takes about a second for each million
+approvals that a new token has ended, and one that's older than retirements would show a retirement as an
+empty promotion. They won't start again afterward. The first start takes about a second for each million
 versions in open proposals.
 
 | Setting | |
@@ -201,7 +201,7 @@ help. Giving up takes a few seconds, and up to ten on the largest repositories.
 With a few rivals over a shared base, such as two desktops or three mail servers, the order of uploads
 doesn't matter. The search gets 10 million more steps to find which packages can be installed together,
 and so only works the base out about once for each rival. **That's enough for 60,000 packages with ten
-requirements each, that between them need six rivals or mixes of rivals.** With a dozen or more, or with
+requirements each, that between them need six rivals or mixes of rivals.** With many more, or with
 a real puzzle, the answer may be `undecided`, and may depend on the order of uploads. So may 5,000
 packages that all conflict and each pull in 500 others. There are three ways out:
 - Make the release a drop-in. A new requirement or virtual name can sometimes go in a new package.

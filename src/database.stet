@@ -487,6 +487,8 @@ pub Migrations is db.Schema {
 
     // A replacement waits for whoever holds that approver. Advisory locks are given out in order,
     // so others can't keep it waiting. Postgres only has room for so many, so accounts share 64.
+    // A promotion can wait for a cancellation that's queued behind a replacement that waits for it.
+    // Postgres then lets the cancellation go first, after a second, and nothing fails.
     db.step(
       "new_token_lapses_approvals",
       """

@@ -118,8 +118,9 @@ pub fn run(
   findings
 }
 
-// Adds those of `later` that fit, so that they don't have to build this installation again. It stops
-// once it has taken `patience` steps without adding one, so it costs little where nothing fits.
+// Adds those of `later` that fit, so that they don't have to build this installation again. It
+// stops once it has taken `patience` steps without adding one, so it costs little where nothing
+// fits.
 fn Search.fill(edit self, edit lessons: Lessons, later: [Size], is_covered: [Bool], patience: Int) {
   from constants
   claim identical(lessons.stable, old lessons.stable)

@@ -6,7 +6,11 @@ import ./notation { release }
 fn everything(stable: [Release]) -> List<Size> { List.filled_by(stable.size, at => Size(at)) }
 
 // Also expects a valid installation for each package that isn't broken.
-fn broken_in(stable: [Release], budget: Int = 1_000_000, filling_budget: Int = 500_000) -> List<Size> {
+fn broken_in(
+  stable: [Release],
+  budget: Int = 1_000_000,
+  filling_budget: Int = 500_000,
+) -> List<Size> {
   var lessons = Lessons(stable)
   findings = run(stable, edit lessons, everything(stable), budget, filling_budget)
   expect findings.gave_up_on is none
