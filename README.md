@@ -104,6 +104,19 @@ promotion or a list of dependents takes a few seconds and up to 1 GiB of memory,
 replaces everything takes up to 2 GiB. A check of a proposal takes as much. Each copy of the server
 runs one promotion, one check and two such lists at once.
 
+## Limits
+
+A batch or a new proposal may be up to 1 MiB, and any other request 64 KiB.
+
+There are no quotas, in stable, in testing or on proposals. An administrator deals with a maintainer who
+fills stable by handing their packages over.
+
+Replacing a token is how to revoke one. It waits for that token's writes that are under way, and the rest
+get 401. So one slow write can hold it past ten seconds, such as a promotion that makes 200,000 proposals
+stale, and so can a flood of large requests. If it gets 503, send it again.
+
+A handover may get 503 if its package is in some 400,000 open proposals. Cancel some, and send it again.
+
 ## If `ADMIN_TOKEN` is stolen
 
 Changing it isn't enough. The thief may have added administrators, and taken over any other account by
