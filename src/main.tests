@@ -1,44 +1,36 @@
 // These tests run the real server beside an empty database, on a simulated network and clock.
 import error
-import json { Json }
+import json
 import keys { FakeKeys }
 import random
 import sql
 import tasks
 import server/access_test { Customer }
 import server/db { Schema }
-import server/scenarios { Reply, TestClient, anonymous, as_user, wait }
+import server/scenarios { Reply, TestClient, anonymous, wait }
 import server/test_db
 import server/two_worlds
 import ./model
 import ./notation
 import ./releases { Release }
+import ./scenes/calls {
+  add_account, add_maintainer, admin, approve, approvers, area, assign, batch_body, cancel,
+  check_proposal, history_size, listed, mirrored, not_approved, opened, outcome, promote,
+  promote_proposal, proposal, proposal_ids, propose, replace_token, retire, upload, upload_release,
+  waiting_for, with_token, withdraw, would_break,
+}
 
 with scenarios
 
-const admin_token: Str = "the admin's token for tests"
+pub const admin_token: Str = "the admin's token for tests"
 
 // The test database accepts any client, so its password is empty.
 with Keys, KeyChecks =
   FakeKeys.with_keys([("DATABASE_URL", "".bytes), ("ADMIN_TOKEN", admin_token.bytes)])
 
-fn with_server(scene: fn()) { test_db.run(main, database.Migrations.steps, scene) }
-
-fn with_token(name: Str, token: Str) -> TestClient {
-  as_user(name).with_header("authorization", "Bearer {token}")
-}
-
-fn admin() -> TestClient { with_token("admin", admin_token) }
+pub fn with_server(scene: fn()) { test_db.run(main, database.Migrations.steps, scene) }
 
 // ## Accounts
-
-fn add_account(client: TestClient, name: Str, role: Str) -> Reply {
-  client.post("/accounts", json.object().text("name", name).text("role", role).finish())
-}
-
-fn add_maintainer(name: Str) -> TestClient {
-  with_token(name, add_account(admin(), name, "maintainer").text_at("token"))
-}
 
 test "only an administrator adds accounts" {
   with_server(() => {
@@ -209,10 +201,6 @@ test "the database doesn't hold a token, and what it holds doesn't sign anyone i
 
 // ## Ownership
 
-fn assign(client: TestClient, package: Str, maintainer: Str) -> Reply {
-  client.put("/packages/{package}", json.object().text("maintainer", maintainer).finish())
-}
-
 test "only an administrator assigns a package" {
   with_server(() => {
     (ann, bo) = (add_maintainer("ann"), add_maintainer("bo"))
@@ -239,18 +227,6 @@ test "packages are listed by name, a page at a time" {
 }
 
 // ## Uploads
-
-// `text` is written as notation.tests describes.
-fn upload(client: TestClient, text: Str) -> Reply { upload_release(client, notation.release(text)) }
-
-fn upload_release(client: TestClient, release: Release) -> Reply {
-  body = json.object()
-    .put("version", release.version)
-    .put("requires", release.requires)
-    .put("conflicts", release.conflicts)
-    .put("provides", release.provides.keys())
-  client.post("/packages/{release.name}/versions", body.finish())
-}
 
 test "an upload goes to testing, and reads back as it was sent" {
   with_server(() => {
@@ -324,32 +300,6 @@ fn maintainer_of(name: Str, releases: [Str]) -> TestClient {
   }
 
   client
-}
-
-data Wanted is Json { package: Text, version: Text }
-
-// Each item is a name and a version, as in "lib 2".
-fn batch_body(items: [Str]) -> Text {
-  wanted = items.map(text => {
-    release = notation.release(text)
-    Wanted { package: release.name, version: "{release.version}" }
-  })
-
-  json.object().put("versions", wanted).finish()
-}
-
-fn promote(client: TestClient, items: [Str]) -> Reply {
-  client.post("/promotions", batch_body(items))
-}
-
-// What's in an area, by name, as in "app 1.0.0, lib 2.0.0".
-fn area(name: Str) -> Text {
-  page = admin().get("/versions?area={name}")
-  labels = List.filled_by(page.int_at("items.size"), at => {
-    "{page.text_at("items.{at}.package")} {page.text_at("items.{at}.version")}"
-  })
-
-  labels.sorted().join(", ")
 }
 
 test "a batch moves whole, and replaces what was in stable" {
@@ -448,11 +398,6 @@ fn puzzle(k: Int) -> List<Text> {
 
   for h in 1..=7 { spare += ", conflicts hole-{k}-{h}" }
   seats + [spare, loft]
-}
-
-fn would_break(reply: Reply) -> List<Text> {
-  expect reply.status() == 409 and reply.text_at("code") == "would_break"
-  List.filled_by(reply.int_at("would_break.size"), at => reply.text_at("would_break.{at}.package"))
 }
 
 test "a library under hard puzzles gets its drop-in upgrades, but not one that breaks them" {
@@ -601,8 +546,6 @@ test "a batch moves whole or not at all, whatever fails" {
 
 // While this is uncommitted, a promotion waits as it would for one on another copy of the server.
 const other_promotion: Sql = "update promotion_counter set latest = latest"
-
-fn replace_token(name: Str) -> Reply { admin().post("/accounts/{name}/token", "") }
 
 test "a token that's replaced while its request is arriving adds no administrator" {
   with_server(() => {
@@ -991,33 +934,6 @@ fn with_team(scene: fn(Team)) {
 
 const trio: List<Str> = ["ssl 3", "curl 8", "git 2"]
 
-fn propose(client: TestClient, items: [Str]) -> Reply {
-  client.post("/proposals", batch_body(items))
-}
-
-// Returns the new proposal's id.
-fn opened(client: TestClient, items: [Str]) -> Int {
-  reply = propose(client, items)
-  expect reply.status() == 201
-  reply.int_at("id")
-}
-
-fn proposal(id: Int) -> Reply { admin().get("/proposals/{id}") }
-
-// Such as "201", or "409 not_open".
-fn outcome(reply: Reply) -> Text {
-  if reply.status() < 400 { "{reply.status()}" } else { "{reply.status()} {reply.text_at("code")}" }
-}
-
-fn waiting_for(reply: Reply) -> List<Text> {
-  List.filled_by(reply.int_at("waiting_for.size"), at => reply.text_at("waiting_for.{at}"))
-}
-
-fn proposal_ids(query: Str) -> List<Int> {
-  page = admin().get("/proposals?{query}")
-  List.filled_by(page.int_at("items.size"), at => page.int_at("items.{at}.id"))
-}
-
 test "a member opens a proposal, which waits for every member" {
   with_team(team => {
     reply = propose(team.ann, trio)
@@ -1072,8 +988,6 @@ test "proposals are listed oldest first, a page at a time, without their version
   })
 }
 
-fn cancel(client: TestClient, id: Int) -> Reply { client.post("/proposals/{id}/cancel", "") }
-
 test "only its opener or an administrator cancels a proposal, and just once" {
   with_team(team => {
     (first, second) = (opened(team.ann, trio), opened(team.ann, trio))
@@ -1120,19 +1034,11 @@ test "a proposal isn't opened on a version that's being promoted" {
   })
 }
 
-fn approve(client: TestClient, id: Int) -> Reply { client.post("/proposals/{id}/approval", "") }
-fn withdraw(client: TestClient, id: Int) -> Reply { client.delete("/proposals/{id}/approval") }
-
 // Ann opens the trio, and all three approve it.
 fn approved_trio(team: Team) -> Int {
   id = opened(team.ann, trio)
   for client in [team.ann, team.bob, team.cy] { expect approve(client, id).status() == 200 }
   id
-}
-
-// Who approved each version of a proposal or a promotion, or "-" if nobody has.
-fn approvers(reply: Reply) -> List<Text> {
-  json.parse(reply.body).at("versions").items().map(it => it.at("approved_by").opt_text() else "-")
 }
 
 test "a member approves and withdraws all of their own versions, in one proposal" {
@@ -1226,15 +1132,6 @@ test "an approval waits for a handover or a cancellation that's under way, and t
     expect while_uncommitted(cancellation, () => approve(team.cy, id).status()) == 409
     expect approvers(proposal(id)) == ["-", "-", "-"]
   })
-}
-
-fn promote_proposal(client: TestClient, id: Int) -> Reply {
-  client.post("/proposals/{id}/promote", "")
-}
-
-fn not_approved(reply: Reply) -> List<Text> {
-  expect outcome(reply) == "409 not_approved"
-  waiting_for(reply)
 }
 
 const before_trio: Str = "curl 7.0.0, git 1.0.0, ssl 1.0.0"
@@ -1340,8 +1237,6 @@ test "a member whose token is replaced approves again, and approvals outlast a r
     expect promote_proposal(team.ann, id).status() == 201
   })
 }
-
-fn check_proposal(client: TestClient, id: Int) -> Reply { client.get("/proposals/{id}/check") }
 
 test "a check gives the refusal that promoting would, and reserves nothing" {
   with_team(team => {
@@ -1688,11 +1583,6 @@ test "a proposal moves whole or not at all, whatever fails" {
 
 // ## Retirements
 
-// `item` is a name and a version, as in "lib 2".
-fn retire(client: TestClient, item: Str) -> Reply {
-  client.post("/packages/{item.replace(" ", "/versions/")}/retire", "")
-}
-
 // Ann's ssl 1 is needed by Bob's curl 7 and wget 1. Cy's game has nothing to do with them.
 fn with_game(scene: fn(Team)) {
   with_server(() => {
@@ -1714,8 +1604,6 @@ fn with_game(scene: fn(Team)) {
 
 const with_game_1: Str = "curl 7.0.0, game 1.0.0, ssl 1.0.0, wget 1.0.0"
 const with_game_2: Str = "curl 7.0.0, game 2.0.0, ssl 1.0.0, wget 1.0.0"
-
-fn history_size() -> Int { admin().get("/promotions").int_at("items.size") }
 
 test "a retired version leaves stable, can still be read, and is in the history" {
   with_game(team => {
@@ -2031,17 +1919,6 @@ fn broken_names(releases: [Release]) -> List<Text> {
   model.broken(releases).map(at => copy releases[at].name).sorted()
 }
 
-// Each item of a list of packages in a reply, as in "lib 2.0.0 of ann".
-fn listed(reply: Reply, list: Str) -> List<Text> {
-  List
-    .filled_by(reply.int_at("{list}.size"), at => {
-      (package, version) =
-        (reply.text_at("{list}.{at}.package"), reply.text_at("{list}.{at}.version"))
-      "{package} {version} of {reply.text_at("{list}.{at}.maintainer")}"
-    })
-    .sorted()
-}
-
 const people: List<Text> = ["ann", "bo", "cy"]
 
 fn labels(releases: [Release], places: [Size], owners: Map<Text, Size>) -> List<Text> {
@@ -2110,25 +1987,6 @@ test "batches that are sent at once are answered as if they had come in turn" (s
 
     expect admin().get("/promotions").int_at("items.size") == promoted
   })
-}
-
-// Stable as a mirror would have it, from nothing but the history.
-fn mirrored() -> Text {
-  var stable = Map<Text, Text>()
-  for summary in json.parse(admin().get("/promotions?limit=500").body).at("items").items() {
-    entry = admin().get("/promotions/{summary.at("id").int()}")
-    if summary.at("retired").at("package").opt_text() is some(package) {
-      expect stable.swap_remove(package) == entry.text_at("retired.version")
-    }
-
-    for moved in json.parse(entry.body).at("versions").items() {
-      package = moved.at("package").text()
-      expect stable.swap_remove(package) == moved.at("replaced").opt_text()
-      stable[package] = moved.at("version").text()
-    }
-  }
-
-  stable.map((package, version) => "{package} {version}").sorted().join(", ")
 }
 
 test "over many random retirements, just those that break something are refused" {
