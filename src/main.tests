@@ -11,13 +11,16 @@ import server/scenarios { Reply, TestClient, anonymous, wait }
 import server/test_db
 import server/two_worlds
 import ./model
-import ./notation
 import ./releases { Release }
 import ./scenes/calls {
-  add_account, add_maintainer, admin, approve, approvers, area, assign, batch_body, cancel,
-  check_proposal, history_size, listed, mirrored, not_approved, opened, outcome, promote,
-  promote_proposal, proposal, proposal_ids, propose, replace_token, retire, upload, upload_release,
-  waiting_for, with_token, withdraw, would_break,
+  add_account, add_administrator, add_maintainer, admin, approve, approvers, area, assign,
+  batch_body, cancel, check_proposal, history_size, listed, mirrored, not_approved, opened, outcome,
+  promote, promote_proposal, proposal, proposal_ids, propose, replace_token, retire, upload,
+  upload_release, waiting_for, with_new_token, with_token, withdraw, would_break,
+}
+import ./scenes/setups {
+  Team, after_trio, approved_trio, before_trio, maintainer_of, puzzle, ship, trio, upload_own,
+  with_game, with_game_1, with_game_2, with_team,
 }
 
 with scenarios
@@ -39,7 +42,7 @@ test "only an administrator adds accounts" {
       == 401
     expect add_account(add_maintainer("ann"), "eve", "administrator").status() == 403
 
-    root = with_token("root", add_account(admin(), "root", "administrator").text_at("token"))
+    root = add_administrator("root")
     expect add_account(root, "bo", "maintainer").status() == 201
     expect add_account(root, "bo", "maintainer").text_at("code") == "name_taken"
     expect add_account(root, "Bo", "maintainer").status() == 400
@@ -61,7 +64,7 @@ test "only an administrator replaces a token, and that ends the last one" {
 
 test "no administrator can replace admin's token, since it's a setting" {
   with_server(() => {
-    eve = with_token("eve", add_account(admin(), "eve", "administrator").text_at("token"))
+    eve = add_administrator("eve")
     accounts = test_db.rows("select account::text from account order by id")
     for client in [admin(), eve] {
       refusal = client.post("/accounts/admin/token", "")
@@ -118,7 +121,7 @@ test "changing ADMIN_TOKEN ends the last one" {
 test "an administrator who was added with a stolen ADMIN_TOKEN can be found" {
   with_server(() => {
     ann = add_maintainer("ann")
-    eve = with_token("eve", add_account(admin(), "eve", "administrator").text_at("token"))
+    eve = add_administrator("eve")
     expect add_account(eve, "bea", "administrator").status() == 201
     Keys.put("ADMIN_TOKEN", "another token for the admin".bytes)
     scenarios.start([])
@@ -291,17 +294,6 @@ test "a malformed upload is refused" {
 
 // ## Promotions
 
-// Makes a maintainer who owns these releases, and has uploaded them to testing.
-fn maintainer_of(name: Str, releases: [Str]) -> TestClient {
-  client = add_maintainer(name)
-  for text in releases {
-    _ = assign(admin(), notation.release(text).name, name)
-    expect upload(client, text).status() == 201
-  }
-
-  client
-}
-
 test "a batch moves whole, and replaces what was in stable" {
   with_server(() => {
     ann = maintainer_of("ann", [
@@ -373,51 +365,23 @@ test "the right to promote goes with the package" {
 
 // ## Drop-in upgrades
 
-// Uploads these releases as that maintainer's, and promotes them in one batch.
-fn ship(client: TestClient, maintainer: Str, releases: [Text]) -> Reply {
-  for text in releases {
-    _ = assign(admin(), notation.release(text).name, maintainer)
-    expect upload(client, text).status() == 201
-  }
-
-  promote(client, releases.map(text => text[..]))
-}
-
-// Eight pigeons don't fit in seven holes, and the search tries every way before it tries the spare.
-fn puzzle(k: Int) -> List<Text> {
-  var seats = List<Text>(), spare = "spare-{k} 1", loft = "loft-{k} 1, requires lib >=1 <2"
-  for p in 1..=8 {
-    for h in 1..=7 {
-      hole = "hole-{k}-{h}"
-      seats.push("seat-{k}-{p}-{h} 1, provides pigeon-{k}-{p}, provides {hole}, conflicts {hole}")
-    }
-
-    spare += ", provides pigeon-{k}-{p}"
-    loft += ", requires pigeon-{k}-{p}"
-  }
-
-  for h in 1..=7 { spare += ", conflicts hole-{k}-{h}" }
-  seats + [spare, loft]
-}
-
 test "a library under hard puzzles gets its drop-in upgrades, but not one that breaks them" {
   set_time_limit(5m)
   with_server(() => {
     (ann, bob) = (add_maintainer("ann"), add_maintainer("bob"))
-    expect ship(ann, "ann", ["lib 1"]).status() == 201
-    for k in 1..=7 { expect ship(bob, "bob", puzzle(k)).status() == 201 }
+    expect ship(ann, ["lib 1"]).status() == 201
+    for k in 1..=7 { expect ship(bob, puzzle(k)).status() == 201 }
 
-    patch = ship(ann, "ann", ["lib 1.0.1"])
+    patch = ship(ann, ["lib 1.0.1"])
     expect patch.status() == 201
     expect bob.get("/promotions/{patch.int_at("id")}").json_at("versions")
       == `[{"package":"lib","version":"1.0.1","replaced":"1.0.0"}]`
 
-    expect would_break(ship(ann, "ann", ["lib 2"])) == List.filled_by(7, at => "loft-{at + 1}")
+    expect would_break(ship(ann, ["lib 2"])) == List.filled_by(7, at => "loft-{at + 1}")
     expect ann.get("/versions?area=stable&package=lib").text_at("items.0.version") == "1.0.1"
 
-    expect ship(ann, "ann", ["lib-dev 1, requires lib >=1.0.1 <=1.0.1"]).status() == 201
-    expect ship(ann, "ann", ["lib 1.0.2", "lib-dev 2, requires lib >=1.0.2 <=1.0.2"]).status()
-      == 201
+    expect ship(ann, ["lib-dev 1, requires lib >=1.0.1 <=1.0.1"]).status() == 201
+    expect ship(ann, ["lib 1.0.2", "lib-dev 2, requires lib >=1.0.2 <=1.0.2"]).status() == 201
 
     // A drop-in still has to be its caller's, and in testing.
     expect upload(ann, "lib-dev 3").status() == 201
@@ -436,9 +400,9 @@ test "a patch release that walks into a conflict is refused" {
   (conflict, patch) = each(("lib >=1.0.1", "lib 1.0.1"), ("tls", "lib 1.0.1, provides tls"))
   with_server(() => {
     (ann, bob) = (add_maintainer("ann"), add_maintainer("bob"))
-    expect ship(ann, "ann", ["lib 1"]).status() == 201
-    expect ship(bob, "bob", ["app 1, requires lib, conflicts {conflict}"]).status() == 201
-    expect would_break(ship(ann, "ann", [patch])) == ["app"]
+    expect ship(ann, ["lib 1"]).status() == 201
+    expect ship(bob, ["app 1, requires lib, conflicts {conflict}"]).status() == 201
+    expect would_break(ship(ann, [patch])) == ["app"]
   })
 }
 
@@ -549,7 +513,7 @@ const other_promotion: Sql = "update promotion_counter set latest = latest"
 
 test "a token that's replaced while its request is arriving adds no administrator" {
   with_server(() => {
-    thief = with_token("root", add_account(admin(), "root", "administrator").text_at("token"))
+    thief = add_administrator("root")
     statuses = tasks.map_index(2, at => {
       if at == 0 {
         return add_account(thief.with_slow_body(2s), "eve", "administrator").status()
@@ -600,10 +564,7 @@ test "a token's later requests don't get ahead of its replacement" {
 test "an administrator can replace their own token, and of two who replace each other's, one wins" {
   with_server(() => {
     names = ["root", "toor"]
-    var admins = names.map(name => {
-      with_token(name, add_account(admin(), name, "administrator").text_at("token"))
-    })
-
+    var admins = names.map(name => add_administrator(name))
     admins[0] = with_token("root", admins[0].post("/accounts/root/token", "").text_at("token"))
 
     statuses = each_while_uncommitted("select from account for update", 2, at => {
@@ -915,25 +876,6 @@ test "a package's stable dependents are listed with their maintainers, nearest f
 
 // ## Proposals
 
-data Team { ann: TestClient, bob: TestClient, cy: TestClient, dee: TestClient }
-
-// Ann's ssl 3 breaks Bob's curl 7 and Cy's git 1, and their next versions require it.
-fn with_team(scene: fn(Team)) {
-  with_server(() => {
-    (old_ssl, new_ssl) = ("requires ssl >=1 <2", "requires ssl >=3")
-    ann = maintainer_of("ann", ["ssl 1", "ssl 3"])
-    bob = maintainer_of("bob", ["curl 7, {old_ssl}", "curl 8, {new_ssl}", "wget 1, {old_ssl}"])
-    cy = maintainer_of("cy", ["git 1, {old_ssl}", "git 2, {new_ssl}"])
-    for (client, item) in [(ann, "ssl 1"), (bob, "curl 7"), (cy, "git 1")] {
-      expect promote(client, [item]).status() == 201
-    }
-
-    scene(Team { ann, bob, cy, dee: add_maintainer("dee") })
-  })
-}
-
-const trio: List<Str> = ["ssl 3", "curl 8", "git 2"]
-
 test "a member opens a proposal, which waits for every member" {
   with_team(team => {
     reply = propose(team.ann, trio)
@@ -1034,13 +976,6 @@ test "a proposal isn't opened on a version that's being promoted" {
   })
 }
 
-// Ann opens the trio, and all three approve it.
-fn approved_trio(team: Team) -> Int {
-  id = opened(team.ann, trio)
-  for client in [team.ann, team.bob, team.cy] { expect approve(client, id).status() == 200 }
-  id
-}
-
 test "a member approves and withdraws all of their own versions, in one proposal" {
   with_team(team => {
     (id, other) = (opened(team.ann, ["ssl 3", "curl 8", "wget 1"]), opened(team.ann, trio))
@@ -1134,9 +1069,6 @@ test "an approval waits for a handover or a cancellation that's under way, and t
   })
 }
 
-const before_trio: Str = "curl 7.0.0, git 1.0.0, ssl 1.0.0"
-const after_trio: Str = "curl 8.0.0, git 2.0.0, ssl 3.0.0"
-
 test "a proposal is promoted once everyone approves, and the history shows them for good" {
   with_team(team => {
     id = opened(team.ann, trio)
@@ -1228,7 +1160,7 @@ test "a package that changes hands has to be approved again, even if it's handed
 test "a member whose token is replaced approves again, and approvals outlast a restart" {
   with_team(team => {
     id = approved_trio(team)
-    bob = with_token("bob", replace_token("bob").text_at("token"))
+    bob = with_new_token("bob")
     expect not_approved(promote_proposal(team.ann, id)) == ["bob"]
     expect approve(team.bob, id).status() == 401 and approve(bob, id).status() == 200
 
@@ -1249,7 +1181,7 @@ test "a check gives the refusal that promoting would, and reserves nothing" {
     expect promote_proposal(team.ann, id).body == refusal.body
       and proposal(id).body == approved.body
 
-    expect ship(team.cy, "cy", ["git 1.1"]).status() == 201
+    expect ship(team.cy, ["git 1.1"]).status() == 201
     expect check_proposal(team.dee, id).status() == 200
     expect area("stable") == "curl 7.0.0, git 1.1.0, ssl 1.0.0"
 
@@ -1483,7 +1415,7 @@ fn race(team: Team, id: Int, rival: Rival, delay: Duration) -> List<Text> {
 
   promoted =
     Int(found[0] == "201") + Int(rival is :other_batch | :same_proposal and found[1] == "201")
-  expect admin().get("/promotions").int_at("items.size") == 3 + promoted
+  expect history_size() == 3 + promoted
   found
 }
 
@@ -1583,28 +1515,6 @@ test "a proposal moves whole or not at all, whatever fails" {
 
 // ## Retirements
 
-// Ann's ssl 1 is needed by Bob's curl 7 and wget 1. Cy's game has nothing to do with them.
-fn with_game(scene: fn(Team)) {
-  with_server(() => {
-    old_ssl = "requires ssl >=1 <2"
-    ann = maintainer_of("ann", ["ssl 1", "ssl 3"])
-    bob = maintainer_of("bob", [
-      "curl 7, {old_ssl}",
-      "curl 8, requires ssl >=3",
-      "wget 1, {old_ssl}",
-    ])
-    cy = maintainer_of("cy", ["game 1", "game 2"])
-    for (client, item) in [(ann, "ssl 1"), (bob, "curl 7"), (bob, "wget 1"), (cy, "game 1")] {
-      expect promote(client, [item]).status() == 201
-    }
-
-    scene(Team { ann, bob, cy, dee: add_maintainer("dee") })
-  })
-}
-
-const with_game_1: Str = "curl 7.0.0, game 1.0.0, ssl 1.0.0, wget 1.0.0"
-const with_game_2: Str = "curl 7.0.0, game 2.0.0, ssl 1.0.0, wget 1.0.0"
-
 test "a retired version leaves stable, can still be read, and is in the history" {
   with_game(team => {
     reply = retire(team.bob, "wget 1")
@@ -1696,7 +1606,7 @@ test "a proposal of a package's next version outlasts its retirement" {
 
 test "a version isn't retired while others need it" {
   with_game(team => {
-    expect ship(team.cy, "cy", ["addon 1, requires wget"]).status() == 201
+    expect ship(team.cy, ["addon 1, requires wget"]).status() == 201
     refusal = retire(team.ann, "ssl 1")
     expect would_break(refusal) == ["addon", "curl", "wget"]
     expect refusal.text_at("error").starts_with("this retirement would leave")
@@ -1721,11 +1631,11 @@ test "a version isn't retired while others need it" {
 test "a version that's pinned exactly can be covered by one that provides its name" {
   with_server(() => {
     (ann, bob) = (add_maintainer("ann"), add_maintainer("bob"))
-    expect ship(ann, "ann", ["ssl 1"]).status() == 201
-    expect ship(bob, "bob", ["curl 1, requires ssl >=1 <=1"]).status() == 201
+    expect ship(ann, ["ssl 1"]).status() == 201
+    expect ship(bob, ["curl 1, requires ssl >=1 <=1"]).status() == 201
     expect would_break(retire(ann, "ssl 1")) == ["curl"]
-    expect would_break(ship(ann, "ann", ["ssl 1.0.1"])) == ["curl"]
-    expect ship(ann, "ann", ["ssl 1.0.2, provides ssl"]).status() == 201
+    expect would_break(ship(ann, ["ssl 1.0.1"])) == ["curl"]
+    expect ship(ann, ["ssl 1.0.2, provides ssl"]).status() == 201
   })
 }
 
@@ -1737,7 +1647,7 @@ test "a provider can be retired, but only if another will do" {
       "postfix 1, provides mail",
       "qmail 1, provides mail",
     ]
-    expect ship(ann, "ann", providers + ["cron 1, requires mail, conflicts qmail"]).status() == 201
+    expect ship(ann, providers + ["cron 1, requires mail, conflicts qmail"]).status() == 201
     expect retire(ann, "exim 1").status() == 201
     expect would_break(retire(ann, "postfix 1")) == ["cron"]
   })
@@ -1747,8 +1657,8 @@ test "hard puzzles don't hold up a retirement, unless they depend on it" {
   set_time_limit(5m)
   with_server(() => {
     ann = add_maintainer("ann")
-    expect ship(ann, "ann", ["game 1", "lib 1", "shim 1, provides lib"]).status() == 201
-    for k in 1..=7 { expect ship(ann, "ann", puzzle(k)).status() == 201 }
+    expect ship(ann, ["game 1", "lib 1", "shim 1, provides lib"]).status() == 201
+    for k in 1..=7 { expect ship(ann, puzzle(k)).status() == 201 }
 
     expect retire(ann, "game 1").status() == 201
     expect outcome(retire(ann, "shim 1")) == "409 undecided" and area("retired") == "game 1.0.0"
@@ -1797,8 +1707,7 @@ test "a retirement never takes out the version that's promoted beside it" {
 
 test "of a retirement and a batch that needs that version, just one goes through" {
   with_game(team => {
-    _ = assign(admin(), "mod", "dee")
-    expect upload(team.dee, "mod 1, requires game").status() == 201
+    upload_own(team.dee, ["mod 1, requires game"])
     found = simulate(only: [], () => tasks.map_index(2, at => {
       outcome(if at == 0 { retire(team.cy, "game 1") } else { promote(team.dee, ["mod 1"]) })
     }))
@@ -1892,7 +1801,7 @@ test "over many random batches, stable changes just as the model says" {
 
       after = with_releases(stable, batch)
       broken = broken_names(after)
-      reply = promote(admin(), batch.map(release => release.label()).map(label => label[..]))
+      reply = promote(admin(), batch.map(release => release.label()))
       if broken.is_empty() {
         expect reply.status() == 201
         stable = after
@@ -1951,8 +1860,7 @@ test "batches that are sent at once are answered as if they had come in turn" (s
 
       attempts.retain(attempt => not attempt.batch.is_empty())
       replies = tasks.map_index(attempts.size, at => {
-        items = attempts[at].batch.map(release => release.label())
-        promote(clients[attempts[at].by], items.map(item => item[..]))
+        promote(clients[attempts[at].by], attempts[at].batch.map(release => release.label()))
       })
 
       // In the order of the history, each batch that went through left everything installable.
@@ -1985,7 +1893,7 @@ test "batches that are sent at once are answered as if they had come in turn" (s
       }
     }
 
-    expect admin().get("/promotions").int_at("items.size") == promoted
+    expect history_size() == promoted
   })
 }
 
@@ -2008,7 +1916,7 @@ test "over many random retirements, just those that break something are refused"
       (after, reply) = if is_retirement {
         (stable.filter(kept => kept.name != release.name), retire(admin(), release.label()))
       } else {
-        (with_releases(stable, [release]), promote(admin(), [release.label()[..]]))
+        (with_releases(stable, [release]), promote(admin(), [release.label()]))
       }
 
       broken = broken_names(after)
@@ -2097,7 +2005,7 @@ test "over many random steps, approvals and whom they wait for are as the model 
       if open_ids.size < 3 {
         packages =
           List.filled_by(5, at => Size(at)).filter(at => at == package or rng.below(3) == 0)
-        _ = opened(clients[desk.owners[package]], desk.items(packages).map(item => item[..]))
+        _ = opened(clients[desk.owners[package]], desk.items(packages))
         desk.papers.push(Paper { packages, approvers: List.filled(packages.size, "-") })
         continue
       }
@@ -2125,7 +2033,7 @@ test "over many random steps, approvals and whom they wait for are as the model 
           desk.owners[package] = name
         }
         9 | 10 => {
-          clients[name] = with_token(name, replace_token(name).text_at("token"))
+          clients[name] = with_new_token(name)
           desk.end_approvals((_, approver) => approver == name)
         }
         11 => {

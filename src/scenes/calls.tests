@@ -24,7 +24,16 @@ pub fn add_maintainer(name: Str) -> TestClient {
   with_token(name, add_account(admin(), name, "maintainer").text_at("token"))
 }
 
+pub fn add_administrator(name: Str) -> TestClient {
+  with_token(name, add_account(admin(), name, "administrator").text_at("token"))
+}
+
 pub fn replace_token(name: Str) -> Reply { admin().post("/accounts/{name}/token", "") }
+
+// Replaces an account's token, and returns a client that has the new one.
+pub fn with_new_token(name: Str) -> TestClient {
+  with_token(name, replace_token(name).text_at("token"))
+}
 
 pub fn assign(client: TestClient, package: Str, maintainer: Str) -> Reply {
   client.put("/packages/{package}", json.object().text("maintainer", maintainer).finish())
@@ -47,7 +56,7 @@ pub fn upload_release(client: TestClient, release: Release) -> Reply {
 
 data Wanted is Json { package: Text, version: Text }
 
-pub fn batch_body(items: [Str]) -> Text {
+pub fn batch_body(items: [Text]) -> Text {
   wanted = items.map(text => {
     release = notation.release(text)
     Wanted { package: release.name, version: "{release.version}" }
@@ -56,7 +65,7 @@ pub fn batch_body(items: [Str]) -> Text {
   json.object().put("versions", wanted).finish()
 }
 
-pub fn promote(client: TestClient, items: [Str]) -> Reply {
+pub fn promote(client: TestClient, items: [Text]) -> Reply {
   client.post("/promotions", batch_body(items))
 }
 
@@ -66,12 +75,12 @@ pub fn retire(client: TestClient, item: Str) -> Reply {
 
 // ## Proposals
 
-pub fn propose(client: TestClient, items: [Str]) -> Reply {
+pub fn propose(client: TestClient, items: [Text]) -> Reply {
   client.post("/proposals", batch_body(items))
 }
 
 // Returns the new proposal's id.
-pub fn opened(client: TestClient, items: [Str]) -> Int {
+pub fn opened(client: TestClient, items: [Text]) -> Int {
   reply = propose(client, items)
   expect reply.status() == 201
   reply.int_at("id")
