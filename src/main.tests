@@ -1,5 +1,4 @@
 // These tests run the real server beside an empty database, on a simulated network and clock.
-import error
 import json
 import keys { FakeKeys }
 import random
@@ -12,6 +11,10 @@ import server/test_db
 import server/two_worlds
 import ./model
 import ./releases { Release }
+import ./scenes/by_hand {
+  each_while_uncommitted, expect_to_break, head_start, other_promotion, run_sql, storing_token,
+  while_uncommitted, without_waiting,
+}
 import ./scenes/calls {
   add_account, add_administrator, add_maintainer, admin, approve, approvers, area, assign,
   batch_body, cancel, check_proposal, history_size, listed, mirrored, not_approved, opened, outcome,
@@ -80,11 +83,6 @@ test "no administrator can replace admin's token, since it's a setting" {
   })
 }
 
-// Saves a token as the server does. An older build did this for admin too.
-fn storing_token(name: Str, token: Str) -> Sql {
-  "update account set token_hash = sha256(convert_to({token}, 'utf8')) where name = {name}"
-}
-
 test "a second token that an older build gave admin stops working" {
   (second, anns) = ("a".repeat(43), "b".repeat(43))
   inserts: List<Sql> = [
@@ -100,10 +98,7 @@ test "a second token that an older build gave admin stops working" {
 
     // An older copy that shares the database won't find it either. It could still save another.
     expect test_db.rows("select token_hash::text from account where name = 'admin'") == [[none]]
-    with db.Pool = db.new_pool(), db.Db = test_db.of_scene() {
-      expect db.execute(db.unchecked(storing_token("admin", second))) == 1
-    }
-
+    expect run_sql(storing_token("admin", second)) == 1
     expect with_token("thief", second).get("/packages").status() == 401
   })
 }
@@ -432,31 +427,6 @@ test "a batch that's sent several times at once is promoted once" {
   })
 }
 
-// Runs `action` while another connection is partway through a transaction that has run `statement`.
-fn while_uncommitted(statement: Sql, action: fn() -> Int) -> Int {
-  each_while_uncommitted(statement, 1, _ => action())[0]
-}
-
-// The same for several actions, which start a moment apart and don't wait for each other.
-fn each_while_uncommitted(statement: Sql, count: Size, action: fn(Int) -> Int) -> List<Int> {
-  with db.Pool = db.new_pool(), db.Db = test_db.of_scene() {
-    results = tasks.map_index(1 + count, at => {
-      if at > 0 {
-        wait(400ms * at)
-        return action(at - 1)
-      }
-
-      db.transaction_no_retry(tx => {
-        changed = tx.execute_and_count(db.unchecked(copy statement))
-        wait(2s)
-        changed
-      })
-    })
-
-    copy results[1..]
-  }
-}
-
 test "a promotion waits for a handover that's under way, and then respects it" {
   with_server(() => {
     ann = maintainer_of("ann", ["lib 1"])
@@ -507,9 +477,6 @@ test "a batch moves whole or not at all, whatever fails" {
 }
 
 // ## Losing a right partway through a request
-
-// While this is uncommitted, a promotion waits as it would for one on another copy of the server.
-const other_promotion: Sql = "update promotion_counter set latest = latest"
 
 test "a token that's replaced while its request is arriving adds no administrator" {
   with_server(() => {
@@ -635,24 +602,9 @@ const move_comes_with_its_promotion: Str = "RG002"
 const move_replaces_its_own_package: Str = "RG003"
 const is_never_truncated: Str = "55000"
 
-// Naming the rule shows that the statement didn't fail for another reason, such as a typo.
-fn expect_to_break(rule: Str, statement: Sql) {
-  with db.Pool = db.new_pool(), db.Db = test_db.of_scene() {
-    _ = db.execute(db.unchecked(copy statement)) catch error.Error(e) {
-      expect e.status == 500 and "{e.code} {e}".contains(rule)
-      return
-    }
-  }
-
-  panic("the database accepted it")
-}
-
 test "the database itself refuses to rewrite a version or its history" {
   with_history(() => {
-    with db.Pool = db.new_pool(), db.Db = test_db.of_scene() {
-      expect db.execute("update promotion_counter set latest = latest") == 1
-    }
-
+    expect run_sql("update promotion_counter set latest = latest") == 1
     expect_to_break("history_accounts_for_area", "update version set area = 'stable' where id = 5")
     expect_to_break(
       "history_accounts_for_area",
@@ -824,10 +776,7 @@ test "a version is only retired from stable, by an entry in the history that doe
 
 test "a retirement shows in the history, and can't be undone" {
   with_history(() => {
-    with db.Pool = db.new_pool(), db.Db = test_db.of_scene() {
-      expect db.execute(db.unchecked(retiring(3, 3))) == 1
-    }
-
+    expect run_sql(retiring(3, 3)) == 1
     expect_to_break("history_accounts_for_area", "update version set area = 'stable' where id = 3")
     expect_to_break(
       "promotion_never_changes",
@@ -1229,17 +1178,6 @@ test "a promotion doesn't wait for checks" {
   })
 }
 
-// Runs `action` while `statement` holds its locks, and expects it not to wait. So its time can't
-// depend on how much they cover.
-fn without_waiting(statement: Sql, action: fn() -> Int) -> Int {
-  while_uncommitted(statement, () => {
-    start = Clock.monotonic()
-    found = action()
-    expect Clock.monotonic() - start < 1s
-    found
-  })
-}
-
 test "no list of proposals takes longer for their having more versions" {
   with_team(team => {
     _ = approve(team.ann, opened(team.ann, trio))
@@ -1430,31 +1368,13 @@ test "a promotion and its rival are answered as if one had come first" {
   })
 }
 
-// Ann's promotion is held up at that statement's lock until her rival has begun.
-fn race_behind(statement: Sql, team: Team, id: Int, rival: Rival) -> List<Text> {
-  with db.Pool = db.new_pool(), db.Db = test_db.of_scene() {
-    results = tasks.map_index(2, at => {
-      if at == 0 {
-        wait(400ms)
-        return race(team, id, rival, 400ms)
-      }
-
-      db.transaction_no_retry(tx => {
-        _ = tx.execute_and_count(db.unchecked(copy statement))
-        wait(2s)
-      })
-
-      []
-    })
-
-    copy results[0]
-  }
-}
-
 test "once a promotion has read its approvals, whatever would end one waits for it" {
   rival = each(Rival.all)
   with_team(team => {
-    found = race_behind("lock table relation", team, approved_trio(team), rival)
+    id = approved_trio(team)
+
+    // Reading stable is the next thing that it does.
+    found = while_uncommitted("lock table relation", () => race(team, id, rival, head_start))
     expect (found[0][..], found[1][..]) == outcomes(rival).0
   })
 }
@@ -1462,7 +1382,8 @@ test "once a promotion has read its approvals, whatever would end one waits for 
 test "a promotion that's waiting for its turn respects a new token or a cancellation" {
   rival = each(Rival.new_token, Rival.cancellation)
   with_team(team => {
-    found = race_behind(other_promotion, team, approved_trio(team), rival)
+    id = approved_trio(team)
+    found = while_uncommitted(other_promotion, () => race(team, id, rival, head_start))
     expect (found[0][..], found[1][..]) == outcomes(rival).1
   })
 }
