@@ -12,8 +12,9 @@ import server/two_worlds
 import ./model
 import ./releases { Release }
 import ./scenes/by_hand {
-  each_while_uncommitted, expect_to_break, head_start, other_promotion, run_sql, storing_token,
-  while_uncommitted, without_waiting,
+  adding_entry, adding_move, at_once, each_while_uncommitted, expect_to_break, head_start,
+  other_promotion, run_sql, setting_area, storing_token, taking_turn, while_uncommitted,
+  without_waiting,
 }
 import ./scenes/calls {
   add_account, add_administrator, add_maintainer, admin, approve, approvers, area, assign,
@@ -440,10 +441,7 @@ test "a promotion waits for a handover that's under way, and then respects it" {
 test "a promotion waits for one on another copy of the server" {
   with_server(() => {
     ann = maintainer_of("ann", ["lib 1"])
-    expect while_uncommitted(
-      "update promotion_counter set latest = 1",
-      () => promote(ann, ["lib 1"]).int_at("id"),
-    ) == 2
+    expect while_uncommitted(taking_turn(1), () => promote(ann, ["lib 1"]).int_at("id")) == 2
   })
 }
 
@@ -604,12 +602,9 @@ const is_never_truncated: Str = "55000"
 
 test "the database itself refuses to rewrite a version or its history" {
   with_history(() => {
-    expect run_sql("update promotion_counter set latest = latest") == 1
-    expect_to_break("history_accounts_for_area", "update version set area = 'stable' where id = 5")
-    expect_to_break(
-      "history_accounts_for_area",
-      "update version set area = 'superseded' where id = 2",
-    )
+    expect run_sql(other_promotion) == 1
+    expect_to_break("history_accounts_for_area", setting_area(5, "stable"))
+    expect_to_break("history_accounts_for_area", setting_area(2, "superseded"))
     expect_to_break(
       "version_only_moves_forward",
       "update version set number = '9.0.0' where id = 5",
@@ -645,7 +640,7 @@ test "nothing is deleted from the versions or the history" {
       "move_is_never_deleted",
       """
         with gone as (delete from promotion_move where version_id = 3 returning version_id),
-          made as (insert into promotion (id, promoted_by, promoted_at) values (3, 1, now()))
+          made as ({adding_entry(3)})
         insert into promotion_move (promotion_id, version_id) select 3, version_id from gone
         """,
     )
@@ -657,32 +652,34 @@ test "nothing is deleted from the versions or the history" {
   })
 }
 
+fn adding_relation(version: Int) -> Sql {
+  "insert into relation (version_id, kind, position, name) values ({version}, 'requires', 9, 'nothing')"
+}
+
 test "nothing is added to a version once it's uploaded" {
   with_history(() => {
     // One is superseded, one is stable and one is in testing.
     for id in [1, 2, 5] {
-      expect_to_break(relation_comes_with_its_version, """
-        insert into relation (version_id, kind, position, name) values ({id}, 'requires', 9, 'nothing')
-        """)
+      expect_to_break(relation_comes_with_its_version, adding_relation(id))
     }
 
     // Promoting a version writes its row again, which doesn't reopen it.
-    expect_to_break(relation_comes_with_its_version, """
-      with made as (insert into promotion (id, promoted_by, promoted_at) values (3, 1, now())),
-        moved as (insert into promotion_move (promotion_id, version_id) values (3, 5)),
-        added as (insert into relation (version_id, kind, position, name) values (5, 'requires', 0, 'nothing'))
-      update version set area = 'stable' where id = 5
-      """)
+    expect_to_break(relation_comes_with_its_version, at_once([
+      adding_entry(3),
+      adding_move(3, 5),
+      adding_relation(5),
+      setting_area(5, "stable"),
+    ]))
   })
 }
 
 // A promotion of version 5 that's in order, but for `change`.
 fn promoting_draft(change: Sql) -> Sql {
-  """
-    with made as (insert into promotion (id, promoted_by, promoted_at) values (3, 1, now())),
-      moved as (insert into promotion_move (promotion_id, version_id) values (3, 5))
-    update version set area = 'stable', {change} where id = 5
-    """
+  at_once([
+    adding_entry(3),
+    adding_move(3, 5),
+    "update version set area = 'stable', {change} where id = 5",
+  ])
 }
 
 test "a version keeps its uploader, its time and its package's name" {
@@ -705,15 +702,16 @@ test "a version keeps its uploader, its time and its package's name" {
 
 test "a move can't join an earlier promotion, or push another package out of stable" {
   with_history(() => {
-    expect_to_break(move_comes_with_its_promotion, """
-      with moved as (insert into promotion_move (promotion_id, version_id) values (1, 5))
-      update version set area = 'stable' where id = 5
-      """)
-    expect_to_break(move_replaces_its_own_package, """
-      with made as (insert into promotion (id, promoted_by, promoted_at) values (3, 1, now())),
-        moved as (insert into promotion_move (promotion_id, version_id, replaced_id) values (3, 5, 3))
-      update version set area = case id when 5 then 'stable' else 'superseded' end where id in (3, 5)
-      """)
+    expect_to_break(move_comes_with_its_promotion, at_once([
+      adding_move(1, 5),
+      setting_area(5, "stable"),
+    ]))
+    expect_to_break(move_replaces_its_own_package, at_once([
+      adding_entry(3),
+      adding_move(3, 5, replaced: 3),
+      setting_area(3, "superseded"),
+      setting_area(5, "stable"),
+    ]))
   })
 }
 
@@ -721,22 +719,15 @@ const retirement_moves_nothing: Str = "RG008"
 
 // Entry 3 of the history, as the retirement of one version, with another put in that area.
 fn retiring(recorded: Int, moved: Int, area_name: Str = "retired") -> Sql {
-  """
-    with made as (
-      insert into promotion (id, promoted_by, promoted_at, retired_id) values (3, 1, now(), {recorded}))
-    update version set area = {area_name} where id = {moved}
-    """
+  at_once([adding_entry(3, retired: recorded), setting_area(moved, area_name)])
 }
 
 test "a version is only retired from stable, by an entry in the history that does nothing else" {
   with_history(() => {
-    expect_to_break("history_accounts_for_area", "update version set area = 'retired' where id = 3")
+    expect_to_break("history_accounts_for_area", setting_area(3, "retired"))
     expect_to_break("history_accounts_for_area", retiring(3, 2))
     expect_to_break("history_accounts_for_area", retiring(3, 3, "superseded"))
-    expect_to_break(
-      "history_accounts_for_area",
-      "insert into promotion (id, promoted_by, promoted_at, retired_id) values (3, 1, now(), 3)",
-    )
+    expect_to_break("history_accounts_for_area", adding_entry(3, retired: 3))
 
     // One is superseded, and one is in testing.
     for id in [1, 5] {
@@ -744,40 +735,31 @@ test "a version is only retired from stable, by an entry in the history that doe
     }
 
     // The history would account for this one, but it skips stable.
-    expect_to_break(
-      "version_only_moves_forward",
-      """
-        with made as (
-            insert into promotion (id, promoted_by, promoted_at, retired_id)
-            values (3, 1, now(), null), (4, 1, now(), 5)),
-          moved as (insert into promotion_move (promotion_id, version_id) values (3, 5))
-        update version set area = 'retired' where id = 5
-        """,
-    )
+    expect_to_break("version_only_moves_forward", at_once([
+      adding_entry(3),
+      adding_move(3, 5),
+      adding_entry(4, retired: 5),
+      setting_area(5, "retired"),
+    ]))
 
-    expect_to_break(retirement_moves_nothing, """
-      with made as (
-          insert into promotion (id, promoted_by, promoted_at, retired_id) values (3, 1, now(), 3)),
-        moved as (insert into promotion_move (promotion_id, version_id) values (3, 5))
-      update version set area = case id when 5 then 'stable' else 'retired' end where id in (3, 5)
-      """)
-    expect_to_break(
-      "retirement_has_no_proposal",
-      """
-        with proposed as (insert into proposal (id, opened_by) values (1, 1)),
-          made as (
-            insert into promotion (id, promoted_by, promoted_at, retired_id, proposal_id)
-            values (3, 1, now(), 3, 1))
-        update version set area = 'retired' where id = 3
-        """,
-    )
+    expect_to_break(retirement_moves_nothing, at_once([
+      adding_entry(3, retired: 3),
+      adding_move(3, 5),
+      setting_area(3, "retired"),
+      setting_area(5, "stable"),
+    ]))
+    expect_to_break("retirement_has_no_proposal", at_once([
+      "insert into proposal (id, opened_by) values (1, 1)",
+      adding_entry(3, retired: 3, proposal: 1),
+      setting_area(3, "retired"),
+    ]))
   })
 }
 
 test "a retirement shows in the history, and can't be undone" {
   with_history(() => {
     expect run_sql(retiring(3, 3)) == 1
-    expect_to_break("history_accounts_for_area", "update version set area = 'stable' where id = 3")
+    expect_to_break("history_accounts_for_area", setting_area(3, "stable"))
     expect_to_break(
       "promotion_never_changes",
       "update promotion set retired_id = null where id = 3",
@@ -1287,12 +1269,12 @@ test "the database itself refuses to rewrite a proposal, or its approvers in the
 
 // A promotion of wget 1 that says it's of that proposal, and leaves the proposal in that state.
 fn promoting_wget(id: Int, state: Str) -> Sql {
-  """
-    with closed as (update proposal set state = {state} where id = {id}),
-      made as (insert into promotion (id, promoted_by, promoted_at, proposal_id) values (4, 1, now(), {id})),
-      moved as (insert into promotion_move (promotion_id, version_id) values (4, 5))
-    update version set area = 'stable' where id = 5
-    """
+  at_once([
+    "update proposal set state = {state} where id = {id}",
+    adding_entry(4, proposal: id),
+    adding_move(4, 5),
+    setting_area(5, "stable"),
+  ])
 }
 
 test "the database itself refuses a proposal that's moved in part, or without approval" {
@@ -1589,12 +1571,12 @@ test "hard puzzles don't hold up a retirement, unless they depend on it" {
 test "a version that an older build promoted can be retired" {
   inserts: List<Sql> = [
     "insert into package (name, maintainer_id) values ('lib', 1)",
-    """
-      with counted as (update promotion_counter set latest = 1),
-        made as (insert into promotion (id, promoted_by, promoted_at) values (1, 1, now())),
-        moved as (insert into promotion_move (promotion_id, version_id) values (1, 1))
-      insert into version (package_id, number, area, uploaded_by) values (1, '1.0.0', 'stable', 1)
-      """,
+    at_once([
+      taking_turn(1),
+      adding_entry(1),
+      adding_move(1, 1),
+      "insert into version (package_id, number, area, uploaded_by) values (1, '1.0.0', 'stable', 1)",
+    ]),
   ]
 
   test_db.run(main, database.Migrations.steps[..33], inserts: inserts, () => {
@@ -1645,12 +1627,8 @@ test "a retirement waits for a handover or a promotion that's under way, and the
     // Another copy of the server promotes version 8.
     _ = assign(admin(), "mod", "dee")
     expect upload(team.dee, "mod 1, requires game").int_at("id") == 8
-    promotion: Sql = """
-      with counted as (update promotion_counter set latest = 5),
-        made as (insert into promotion (id, promoted_by, promoted_at) values (5, 1, now())),
-        moved as (insert into promotion_move (promotion_id, version_id) values (5, 8))
-      update version set area = 'stable' where id = 8
-      """
+    promotion =
+      at_once([taking_turn(5), adding_entry(5), adding_move(5, 8), setting_area(8, "stable")])
     expect while_uncommitted(promotion, () => retire(team.cy, "game 1").status()) == 409
     expect area("retired") == ""
   })

@@ -80,3 +80,47 @@ pub const other_promotion: Sql = "update promotion_counter set latest = latest"
 pub fn storing_token(name: Str, token: Str) -> Sql {
   "update account set token_hash = sha256(convert_to({token}, 'utf8')) where name = {name}"
 }
+
+// ## Writing the history
+// These give the parts of a promotion or a retirement, so that a test can leave one out or spoil
+// it. They name no column that they needn't, so they suit an older build's tables too.
+
+// Takes the lock on stable, for the entry with this id.
+pub fn taking_turn(id: Int) -> Sql { "update promotion_counter set latest = {id}" }
+
+pub fn adding_entry(id: Int, retired: Int? = none, proposal: Int? = none) -> Sql {
+  var columns: Sql = "id, promoted_by, promoted_at", values: Sql = "{id}, 1, now()"
+  if retired is some(version) {
+    columns.add(", retired_id")
+    values.add(", {version}")
+  }
+
+  if proposal is some(proposal_id) {
+    columns.add(", proposal_id")
+    values.add(", {proposal_id}")
+  }
+
+  "insert into promotion ({columns}) values ({values})"
+}
+
+pub fn adding_move(entry: Int, version: Int, replaced: Int? = none) -> Sql {
+  """
+    insert into promotion_move (promotion_id, version_id, replaced_id)
+    values ({entry}, {version}, {replaced})
+    """
+}
+
+pub fn setting_area(version: Int, area: Str) -> Sql {
+  "update version set area = {area} where id = {version}"
+}
+
+// Joins several writes in one statement, so that the database only judges them together.
+pub fn at_once(writes: [Sql]) -> Sql {
+  names: List<Sql> = ["first_write", "second_write", "third_write", "fourth_write"]
+  earlier = List.filled_by(writes.size - 1, at => {
+    named: Sql = "{names[at]} as ({writes[at]})"
+    named
+  })
+
+  "with {Sql.join(earlier, ", ")} {writes[writes.size - 1]}"
+}
