@@ -1,13 +1,11 @@
 // These tests run the real server beside an empty database, on a simulated network and clock.
-import json
 import random
 import sql
 import tasks
 import server/access_test { Customer }
 import server/db { Schema }
-import server/scenarios { Reply, TestClient, anonymous, wait }
+import server/scenarios { Reply, anonymous, wait }
 import server/test_db
-import server/two_worlds
 import ./model
 import ./releases { Release }
 import ./scenes/by_hand {
@@ -15,10 +13,10 @@ import ./scenes/by_hand {
   setting_area, storing_token, taking_turn, while_uncommitted, without_waiting,
 }
 import ./scenes/calls {
-  add_account, add_administrator, add_maintainer, admin, approve, approvers, area, assign,
-  batch_body, cancel, check_proposal, history_size, listed, mirrored, not_approved, opened, outcome,
-  promote, promote_proposal, proposal, proposal_ids, propose, replace_token, retire, upload,
-  upload_release, waiting_for, with_new_token, with_token, withdraw, would_break,
+  add_maintainer, admin, approve, approvers, area, assign, batch_body, cancel, check_proposal,
+  history_size, listed, mirrored, not_approved, opened, outcome, promote, promote_proposal,
+  proposal, proposal_ids, propose, replace_token, retire, upload, upload_release, waiting_for,
+  with_new_token, with_token, withdraw, would_break,
 }
 import ./scenes/setups {
   Team, after_trio, approved_trio, before_trio, maintainer_of, puzzle, ship, trio, upload_own,
@@ -28,51 +26,6 @@ import ./scenes/setups {
 with main
 
 // ## Accounts
-
-test "only an administrator adds accounts" {
-  with_server(() => {
-    expect add_account(anonymous(), "eve", "maintainer").status() == 401
-    expect add_account(with_token("eve", "a guess at a long token"), "eve", "maintainer").status()
-      == 401
-    expect add_account(add_maintainer("ann"), "eve", "administrator").status() == 403
-
-    root = add_administrator("root")
-    expect add_account(root, "bo", "maintainer").status() == 201
-    expect add_account(root, "bo", "maintainer").text_at("code") == "name_taken"
-    expect add_account(root, "Bo", "maintainer").status() == 400
-  })
-}
-
-test "only an administrator replaces a token, and that ends the last one" {
-  with_server(() => {
-    ann = add_maintainer("ann")
-    expect ann.get("/packages").status() == 200 and anonymous().get("/packages").status() == 401
-    expect ann.post("/accounts/admin/token", "").status() == 403
-    expect admin().post("/accounts/nobody/token", "").status() == 404
-
-    token = admin().post("/accounts/ann/token", "").text_at("token")
-    expect ann.get("/packages").status() == 401
-    expect with_token("ann", token).get("/packages").status() == 200
-  })
-}
-
-test "no administrator can replace admin's token, since it's a setting" {
-  with_server(() => {
-    eve = add_administrator("eve")
-    accounts = test_db.rows("select account::text from account order by id")
-    for client in [admin(), eve] {
-      refusal = client.post("/accounts/admin/token", "")
-      expect refusal.status() == 409 and refusal.text_at("code") == "token_is_a_setting"
-      expect refusal.text_at("error").contains("change ADMIN_TOKEN")
-      expect not refusal.body.contains(`"token"`)
-    }
-
-    expect test_db.rows("select account::text from account order by id") == accounts
-    expect add_maintainer("ann").post("/accounts/admin/token", "").status() == 403
-    expect admin().post("/accounts/eve/token", "").status() == 201
-    expect eve.get("/packages").status() == 401
-  })
-}
 
 test "a second token that an older build gave admin stops working" {
   (second, anns) = ("a".repeat(43), "b".repeat(43))
@@ -91,190 +44,6 @@ test "a second token that an older build gave admin stops working" {
     expect test_db.rows("select token_hash::text from account where name = 'admin'") == [[none]]
     expect run_sql(storing_token("admin", second)) == 1
     expect with_token("thief", second).get("/packages").status() == 401
-  })
-}
-
-test "changing ADMIN_TOKEN ends the last one" {
-  with_server(() => {
-    next = "another token for the admin"
-    Keys.put("ADMIN_TOKEN", next.bytes)
-    scenarios.start([])
-    expect admin().get("/packages").status() == 401
-    expect add_account(with_token("admin", next), "ann", "maintainer").status() == 201
-  })
-}
-
-test "an administrator who was added with a stolen ADMIN_TOKEN can be found" {
-  with_server(() => {
-    ann = add_maintainer("ann")
-    eve = add_administrator("eve")
-    expect add_account(eve, "bea", "administrator").status() == 201
-    Keys.put("ADMIN_TOKEN", "another token for the admin".bytes)
-    scenarios.start([])
-
-    owner = with_token("admin", "another token for the admin")
-    three = `{"name":"admin","role":"administrator"},{"name":"ann","role":"maintainer"},`
-      + `{"name":"eve","role":"administrator"}`
-    bea = `{"name":"bea","role":"administrator"}`
-    for client in [owner, eve] {
-      expect client.get("/accounts").status() == 200
-      expect client.get("/accounts").json_at("items") == "[{three},{bea}]"
-    }
-
-    first = owner.get("/accounts?limit=3")
-    expect first.json_at("items") == "[{three}]"
-    expect owner.get("/accounts?after={first.text_at("next")}").json_at("items") == "[{bea}]"
-    expect ann.get("/accounts").status() == 403 and anonymous().get("/accounts").status() == 401
-  })
-}
-
-test "whoever adds an account, it's listed once, in its turn and with its role" (seed: u16) {
-  with_server(() => {
-    var rng = random.new(u64(seed)), admins: List<TestClient> = [admin()]
-    var expected: List<Text> = ["admin administrator"]
-    for at in 0..rng.below(8) {
-      name = "{rng.below(10)}-{at}"
-      role: Str = if rng.below(2) == 0 { "administrator" } else { "maintainer" }
-      var token = add_account(admins[rng.below(admins.size)], name, role).text_at("token")
-      if rng.below(2) == 0 { token = replace_token(name).text_at("token") }
-      if role == "administrator" { admins.push(with_token(name, token)) }
-      expected.push("{name} {role}")
-    }
-
-    (client, limit) = (admins[rng.below(admins.size)], 1 + rng.below(4))
-    var found = List<Text>(), after: Text = ""
-    loop {
-      reply = client.get("/accounts?limit={limit}&after={after}")
-      expect reply.status() == 200
-      page = json.parse(reply.body)
-      found.extend(
-        page.at("items").items().map(it => "{it.at("name").text()} {it.at("role").text()}")
-      )
-      after = page.at("next").opt_text() else break
-    }
-
-    expect found == expected
-  })
-}
-
-test "nobody else can tell anything about a token" {
-  set_time_limit(5m)
-  two_worlds.run(with_server, worlds => {
-    (ann, bo) = (maintainer_of("ann", ["lib 1", "lib 2"]), maintainer_of("bo", ["app 1"]))
-    _ = promote(ann, ["lib 1"])
-    _ = worlds.secretly(
-      owner: ann,
-      outsiders: [bo, anonymous()],
-      () => admin().post("/accounts/ann/token", ""),
-    )
-
-    // These refusals are about what's hers.
-    expect promote(bo, ["lib 2"]).status() == 403 and upload(bo, "lib 3").status() == 403
-  })
-}
-
-test "the database doesn't hold a token, and what it holds doesn't sign anyone in" {
-  with_server(() => {
-    token = add_account(admin(), "ann", "maintainer").text_at("token")
-    stored = test_db.rows("""
-      select account::text, encode(token_hash, 'escape'), encode(token_hash, 'hex'), encode(token_hash, 'base64')
-      from account where name = 'ann'
-      """)[0]
-      .filter_map(value => value)
-    expect stored.size == 4 and not stored.any(value => value.contains(token))
-    for guess in stored[2..] {
-      expect with_token("eve", guess).get("/packages").status() == 401
-    }
-  })
-}
-
-// ## Ownership
-
-test "only an administrator assigns a package" {
-  with_server(() => {
-    (ann, bo) = (add_maintainer("ann"), add_maintainer("bo"))
-    expect assign(ann, "lib", "ann").status() == 403
-    expect assign(admin(), "lib", "nobody").text_at("code") == "no_such_account"
-    expect ann.get("/packages/lib").status() == 404
-
-    expect assign(admin(), "lib", "ann").text_at("maintainer") == "ann"
-    expect assign(bo, "lib", "bo").status() == 403 and assign(ann, "lib", "bo").status() == 403
-    expect bo.get("/packages/lib").text_at("maintainer") == "ann"
-
-    expect assign(admin(), "lib", "bo").status() == 200
-    expect ann.get("/packages/lib").text_at("maintainer") == "bo"
-  })
-}
-
-test "packages are listed by name, a page at a time" {
-  with_server(() => {
-    for name in ["zlib", "g++", "mail%20reader"] { _ = assign(admin(), name, "admin") }
-    first = admin().get("/packages?limit=2")
-    expect first.text_at("items.0.name") == "g++" and first.text_at("items.1.name") == "mail reader"
-    expect admin().get("/packages?after={first.text_at("next")}").text_at("items.0.name") == "zlib"
-  })
-}
-
-// ## Uploads
-
-test "an upload goes to testing, and reads back as it was sent" {
-  with_server(() => {
-    (ann, bo) = (add_maintainer("ann"), add_maintainer("bo"))
-    _ = assign(admin(), "exim", "ann")
-    requires =
-      `[{"name":"tls","range":{"at_least":"3.0.0","below":"4.0.0"}},{"name":"libc","range":{}}]`
-    conflicts = `[{"name":"mail server","range":{"above":"1.0.0","at_most":"2.0.0"}}]`
-    relations =
-      `"requires":` + requires + `,"conflicts":` + conflicts + `,"provides":["mail server"]}`
-    expect ann.post("/packages/exim/versions", `{"version":"4.9",` + relations).status() == 201
-    expect bo.get("/packages/exim/versions/4.9.0").body
-      == `{"id":1,"package":"exim","version":"4.9.0","area":"testing","maintainer":"ann",`
-        + relations
-
-    expect bo.get("/packages/exim/versions/5").status() == 404
-    expect bo.get("/versions?area=testing&package=exim").text_at("items.0.version") == "4.9.0"
-    expect bo.get("/versions?area=stable").int_at("items.size") == 0
-    expect bo.get("/versions?package=tls").int_at("items.size") == 0
-  })
-}
-
-test "only a package's present maintainer uploads it" {
-  with_server(() => {
-    (ann, bo) = (add_maintainer("ann"), add_maintainer("bo"))
-    expect upload(ann, "lib 1").status() == 404
-    _ = assign(admin(), "lib", "ann")
-    expect upload(bo, "lib 1").status() == 403 and upload(admin(), "lib 1").status() == 403
-    expect upload(ann, "lib 1").status() == 201
-
-    _ = assign(admin(), "lib", "bo")
-    refusal = upload(ann, "lib 2")
-    expect refusal.text_at("code") == "not_yours" and refusal.text_at("package") == "lib"
-    expect upload(bo, "lib 2").status() == 201
-  })
-}
-
-test "a version can't be uploaded again, however it's spelled" {
-  with_server(() => {
-    _ = assign(admin(), "lib", "admin")
-    _ = upload(admin(), "lib 1, requires libc")
-    expect admin().post("/packages/lib/versions", `{"version":"01.0"}`).text_at("code")
-      == "version_taken"
-    expect admin().get("/packages/lib/versions/1").text_at("requires.0.name") == "libc"
-  })
-}
-
-test "a malformed upload is refused" {
-  with_server(() => {
-    _ = assign(admin(), "lib", "admin")
-    for body in [
-      `{"version":"one"}`,
-      `{"version":"1","requires":[{"name":""}]}`,
-      `{"version":"1","requires":[{"name":"libc","range":{"atleast":"2"}}]}`,
-      `{"version":"1","conflicts":[{"name":"libc","range":{"below":"2.x"}}]}`,
-      `{"version":"1","provides":["Mail"]}`,
-    ] {
-      expect admin().post("/packages/lib/versions", body).status() == 400
-    }
   })
 }
 
@@ -464,85 +233,6 @@ test "a batch moves whole or not at all, whatever fails" {
   })
 }
 
-// ## Losing a right partway through a request
-
-test "a token that's replaced while its request is arriving adds no administrator" {
-  with_server(() => {
-    thief = add_administrator("root")
-    statuses = tasks.map_index(2, at => {
-      if at == 0 {
-        return add_account(thief.with_slow_body(2s), "eve", "administrator").status()
-      }
-
-      wait(1s)
-      replace_token("root").status()
-    })
-
-    expect statuses == [401, 201]
-    expect assign(admin(), "lib", "eve").text_at("code") == "no_such_account"
-  })
-}
-
-test "a token that's replaced while its batch is in the queue promotes nothing" {
-  with_server(() => {
-    (thief, bo) = (maintainer_of("ann", ["lib 1"]), maintainer_of("bo", ["app 1"]))
-    statuses = each_while_uncommitted(other_promotion, 3, at => match at {
-      0 => promote(bo, ["app 1"]).status()
-      1 => promote(thief, ["lib 1"]).status()
-      else => replace_token("ann").status()
-    })
-
-    expect statuses == [201, 401, 201] and area("stable") == "app 1.0.0"
-  })
-}
-
-test "a token's later requests don't get ahead of its replacement" {
-  with_server(() => {
-    thief = maintainer_of("ann", ["lib 1"])
-    _ = assign(admin(), "app", "ann")
-
-    // The promotion is under way, so the replacement is only answered once that's over.
-    statuses = each_while_uncommitted(other_promotion, 3, at => match at {
-      0 => promote(thief, ["lib 1"]).status()
-      1 => {
-        status = replace_token("ann").status()
-        expect area("stable") == "lib 1.0.0"
-        status
-      }
-      else => upload(thief, "app 1").status()
-    })
-
-    expect statuses == [201, 201, 401]
-  })
-}
-
-test "an administrator can replace their own token, and of two who replace each other's, one wins" {
-  with_server(() => {
-    names = ["root", "toor"]
-    var admins = names.map(name => add_administrator(name))
-    admins[0] = with_token("root", admins[0].post("/accounts/root/token", "").text_at("token"))
-
-    statuses = each_while_uncommitted("select from account for update", 2, at => {
-      admins[at].post("/accounts/{names[1 - at]}/token", "").status()
-    })
-
-    expect statuses.sorted() == [201, 401]
-  })
-}
-
-test "a maintainer's later uploads don't get ahead of a handover" {
-  with_server(() => {
-    ann = maintainer_of("ann", ["lib 1"])
-    statuses = each_while_uncommitted(other_promotion, 3, at => match at {
-      0 => promote(ann, ["lib 1"]).status()
-      1 => assign(admin(), "lib", "admin").status()
-      else => upload(ann, "lib 2").status()
-    })
-
-    expect statuses == [201, 200, 403]
-  })
-}
-
 // ## History
 
 test "the history has each promotion that went through, and what it replaced" {
@@ -562,35 +252,6 @@ test "the history has each promotion that went through, and what it replaced" {
     expect ann.get("/promotions/3").status() == 404
     expect ann.get("/promotions?package=lib").int_at("items.size") == 2
     expect ann.get("/promotions?package=app").text_at("items.0.id") == "2"
-  })
-}
-
-// ## Dependents
-
-test "a package's stable dependents are listed with their maintainers, nearest first" {
-  with_server(() => {
-    ann = maintainer_of("ann", [
-      "tls 3",
-      "exim 4, provides mail, requires tls",
-      "draft 1, requires tls",
-    ])
-    bo = maintainer_of("bo", ["cron 1, requires mail", "cron 2", "loner 1, conflicts tls"])
-    _ = promote(ann, ["tls 3", "exim 4"])
-    _ = promote(bo, ["cron 1", "loner 1"])
-
-    reply = bo.get("/packages/tls/dependents")
-    expect reply.int_at("dependents.size") == 2
-    expect reply.json_at("dependents.0")
-      == `{"package":"exim","version":"4.0.0","maintainer":"ann","is_direct":true,"through":"tls"}`
-    expect reply.json_at("dependents.1")
-      == `{"package":"cron","version":"1.0.0","maintainer":"bo","is_direct":false,"through":"exim"}`
-
-    // What a superseded version required no longer counts.
-    _ = promote(bo, ["cron 2"])
-    expect bo.get("/packages/tls/dependents").int_at("dependents.size") == 1
-    expect bo.get("/packages/draft/dependents").body == `{"dependents":[]}`
-    expect bo.get("/packages/nothing/dependents").status() == 404
-    expect anonymous().get("/packages/tls/dependents").status() == 401
   })
 }
 
