@@ -1,7 +1,6 @@
-// These tests run the real server beside an empty database, on a simulated network and clock.
 import sql
-import server/db { Schema }
 import server/test_db
+import ./main { with_upgraded_server }
 import ./scenes/by_hand { adding_entry, adding_move, at_once, run_sql, storing_token, taking_turn }
 import ./scenes/calls {
   admin, approvers, area, assign, mirrored, proposal, proposal_ids, replace_token, retire,
@@ -10,7 +9,12 @@ import ./scenes/calls {
 
 with main
 
-// ## Accounts
+// ## Upgrading from an older build
+
+// The steps that each of these builds had.
+const before_one_admin_token = first_build
+const before_retirements = before_one_admin_token + one_admin_token + proposals
+const before_member_counts = before_retirements + retirements
 
 test "a second token that an older build gave admin stops working" {
   (second, anns) = ("a".repeat(43), "b".repeat(43))
@@ -20,7 +24,7 @@ test "a second token that an older build gave admin stops working" {
     storing_token("admin", second),
   ]
 
-  test_db.run(main, database.Migrations.steps[..20], inserts: inserts, () => {
+  with_upgraded_server(before_one_admin_token, inserts, () => {
     expect with_token("ann", anns).get("/packages").status() == 200
     expect admin().get("/packages").status() == 200
     expect with_token("thief", second).get("/packages").status() == 401
@@ -32,7 +36,22 @@ test "a second token that an older build gave admin stops working" {
   })
 }
 
-// ## Proposals
+test "a version that an older build promoted can be retired" {
+  inserts: List<Sql> = [
+    "insert into package (name, maintainer_id) values ('lib', 1)",
+    at_once([
+      taking_turn(1),
+      adding_entry(1),
+      adding_move(1, 1),
+      "insert into version (package_id, number, area, uploaded_by) values (1, '1.0.0', 'stable', 1)",
+    ]),
+  ]
+
+  with_upgraded_server(before_retirements, inserts, () => {
+    expect mirrored() == "lib 1.0.0"
+    expect retire(admin(), "lib 1").int_at("id") == 2 and mirrored() == "" and area("stable") == ""
+  })
+}
 
 test "proposals that an older build saved wait for the same people" {
   inserts: List<Sql> = [
@@ -50,31 +69,12 @@ test "proposals that an older build saved wait for the same people" {
     "update proposal set state = 'cancelled' where id = 3",
   ]
 
-  test_db.run(main, database.Migrations.steps[..42], inserts: inserts, () => {
+  with_upgraded_server(before_member_counts, inserts, () => {
     expect [1, 2, 3].map(id => waiting_for(proposal(id)).join(" ")) == ["bob", "", ""]
     expect proposal_ids("waiting_for=bob") == [1] and proposal_ids("waiting_for=ann") == []
 
     expect replace_token("ann").status() == 201 and proposal_ids("waiting_for=ann") == [1, 2]
     expect [1, 2, 3].map(id => approvers(proposal(id)).join(" ")) == ["- bob -", "- bob", "ann -"]
     expect assign(admin(), "c", "ann").status() == 200 and proposal_ids("waiting_for=bob") == []
-  })
-}
-
-// ## Retirements
-
-test "a version that an older build promoted can be retired" {
-  inserts: List<Sql> = [
-    "insert into package (name, maintainer_id) values ('lib', 1)",
-    at_once([
-      taking_turn(1),
-      adding_entry(1),
-      adding_move(1, 1),
-      "insert into version (package_id, number, area, uploaded_by) values (1, '1.0.0', 'stable', 1)",
-    ]),
-  ]
-
-  test_db.run(main, database.Migrations.steps[..33], inserts: inserts, () => {
-    expect mirrored() == "lib 1.0.0"
-    expect retire(admin(), "lib 1").int_at("id") == 2 and mirrored() == "" and area("stable") == ""
   })
 }
