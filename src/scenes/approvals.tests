@@ -1,14 +1,14 @@
 // Which versions an approval covers, and what ends it.
 import sql
 import server/scenarios
-import ../main
+import ../main { with_server }
 import ./by_hand { each_while_uncommitted, storing_token, while_uncommitted, without_waiting }
 import ./calls {
-  admin, approve, approvers, assign, batch_body, cancel, check_proposal, not_approved, opened,
-  outcome, promote, promote_proposal, proposal, proposal_ids, replace_token, waiting_for,
-  with_new_token, withdraw,
+  add_administrator, add_maintainer, admin, approve, approvers, assign, batch_body, cancel,
+  check_proposal, not_approved, opened, outcome, promote, promote_proposal, proposal, proposal_ids,
+  replace_token, waiting_for, with_new_token, with_token, withdraw,
 }
-import ./setups { approved_trio, trio, with_team }
+import ./setups { approved_trio, maintainer_of, trio, upload_own, with_team }
 
 with main
 
@@ -117,6 +117,48 @@ test "a member whose token is replaced approves again, and approvals outlast a r
     scenarios.kill()
     scenarios.start([])
     expect promote_proposal(team.ann, id).status() == 201
+  })
+}
+
+// Accounts whose ids are 64 apart share an approver's lock.
+test "a new token ends only its own account's approvals, even if another shares its lock" {
+  with_server(() => {
+    ann = maintainer_of("ann", ["a 1"])
+    for at in 0..63 { _ = add_maintainer("other-{at}") }
+    bob = maintainer_of("bob", ["b 1"])
+    id = opened(ann, ["a 1", "b 1"])
+    for client in [ann, bob] { expect approve(client, id).status() == 200 }
+
+    new_ann = with_new_token("ann")
+    expect waiting_for(proposal(id)) == ["ann"] and approvers(proposal(id)) == ["-", "bob"]
+    expect approve(new_ann, id).status() == 200
+    promotion = promote_proposal(bob, id)
+    expect promotion.status() == 201 and approvers(promotion) == ["ann", "bob"]
+  })
+}
+
+test "a stale proposal shows the approvals that stood as it closed, whatever tokens came and went" {
+  with_server(() => {
+    var eve = add_administrator("eve")
+    upload_own(eve, ["c 1"])
+    bob = maintainer_of("bob", ["d 1"])
+    id = opened(eve, ["c 1", "d 1"])
+    for client in [eve, bob] { expect approve(client, id).status() == 200 }
+
+    for _ in 0..2 {
+      eve = with_token("eve", eve.post("/accounts/eve/token", "").text_at("token"))
+    }
+
+    withdrawn = withdraw(eve, id)
+    expect withdrawn.status() == 200 and waiting_for(withdrawn) == ["eve"]
+    expect approvers(withdrawn) == ["-", "bob"]
+
+    expect approve(eve, id).status() == 200 and replace_token("bob").status() == 201
+    expect promote(eve, ["c 1"]).status() == 201 and replace_token("eve").status() == 201
+    stale = proposal(id)
+    expect stale.text_at("state") == "stale" and waiting_for(stale) == []
+    expect approvers(stale) == ["eve", "-"]
+    expect not stale.json_at("versions.1").contains("approved_by")
   })
 }
 

@@ -70,6 +70,21 @@ test "an upload goes to testing, and reads back as it was sent" {
   })
 }
 
+test "an upload keeps a repeated requirement, and has each virtual name once" {
+  with_server(() => {
+    ann = add_maintainer("ann")
+    _ = assign(admin(), "exim", "ann")
+    body = `{"version":"1","requires":[{"name":"zlib"},{"name":"tls"},{"name":"zlib"}],`
+      + `"provides":["mta","mail server","mta"]}`
+    expect ann.post("/packages/exim/versions", body).status() == 201
+
+    exim = ann.get("/packages/exim/versions/1")
+    expect exim.json_at("requires")
+      == `[{"name":"zlib","range":{}},{"name":"tls","range":{}},{"name":"zlib","range":{}}]`
+    expect exim.json_at("provides") == `["mta","mail server"]`
+  })
+}
+
 test "only a package's present maintainer uploads it" {
   with_server(() => {
     (ann, bo) = (add_maintainer("ann"), add_maintainer("bo"))

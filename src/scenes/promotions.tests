@@ -4,8 +4,8 @@ import server/scenarios { anonymous, wait }
 import ../main { with_server }
 import ./by_hand { taking_turn, while_uncommitted }
 import ./calls {
-  add_maintainer, admin, approve, area, assign, check_proposal, opened, promote, promote_proposal,
-  upload, would_break,
+  add_maintainer, admin, approve, area, assign, check_proposal, opened, outcome, promote,
+  promote_proposal, upload, would_break,
 }
 import ./setups { maintainer_of, puzzle, ship }
 
@@ -82,6 +82,22 @@ test "the right to promote goes with the package" {
   })
 }
 
+test "a lower version may be promoted if it breaks nothing, and the higher one can't come back" {
+  with_server(() => {
+    (ann, bob) = (add_maintainer("ann"), add_maintainer("bob"))
+    expect ship(ann, ["lib 1.10"]).status() == 201
+    expect ship(bob, ["app 1, requires lib >1.8"]).status() == 201
+    lower = ship(ann, ["lib 1.9"])
+    expect lower.status() == 201 and lower.text_at("versions.0.replaced") == "1.10.0"
+
+    refusal = ship(ann, ["lib 1.8"])
+    expect would_break(refusal) == ["app"]
+    expect refusal.json_at("would_break.0.why")
+      == `["app 1.0.0 requires lib > 1.8.0, but stable would have lib 1.8.0"]`
+    expect outcome(promote(ann, ["lib 1.10"])) == "409 not_in_testing"
+  })
+}
+
 test "the history has each promotion that went through, and what it replaced" {
   with_server(() => {
     ann = maintainer_of("ann", ["lib 1", "lib 2", "app 1, requires lib >=2"])
@@ -142,6 +158,41 @@ test "a patch release that walks into a conflict is refused" {
     expect ship(ann, ["lib 1"]).status() == 201
     expect ship(bob, ["app 1, requires lib, conflicts {conflict}"]).status() == 201
     expect would_break(ship(ann, [patch])) == ["app"]
+  })
+}
+
+// ## Giving up
+
+// The loft needs thirteen pigeons in twelve holes, and the search can't try every way.
+fn hopeless_puzzle() -> List<Text> {
+  var seats = List<Text>(), loft: Text = "loft 1"
+  for p in 1..=13 {
+    for h in 1..=12 {
+      seats.push("seat-{p}-{h} 1, provides pigeon-{p}, provides hole-{h}, conflicts hole-{h}")
+    }
+
+    loft += ", requires pigeon-{p}"
+  }
+
+  seats + [loft]
+}
+
+test "a refusal says where the search gave up, and what it had found by then" {
+  set_time_limit(5m)
+  with_server(() => {
+    hopeless = hopeless_puzzle()
+    ann = add_maintainer("ann")
+    partial = ship(ann, ["orphan 1, requires gone"] + hopeless)
+    expect would_break(partial) == ["orphan"] and partial.text_at("undecided") == "loft"
+
+    refusal = promote(ann, hopeless)
+    expect outcome(refusal) == "409 undecided" and refusal.json_at("would_break") == "[]"
+    expect refusal.text_at("undecided") == "loft"
+    expect refusal.text_at("error")
+      == "the search ran out of steps before it could tell whether this batch is safe"
+
+    checked = check_proposal(ann, opened(ann, hopeless))
+    expect checked.status() == 409 and checked.body == refusal.body
   })
 }
 

@@ -164,7 +164,9 @@ test "hard puzzles don't hold up a retirement, unless they depend on it" {
     for k in 1..=7 { expect ship(ann, puzzle(k)).status() == 201 }
 
     expect retire(ann, "game 1").status() == 201
-    expect outcome(retire(ann, "shim 1")) == "409 undecided" and area("retired") == "game 1.0.0"
+    refusal = retire(ann, "shim 1")
+    expect outcome(refusal) == "409 undecided" and area("retired") == "game 1.0.0"
+    expect refusal.text_at("error").ends_with("whether this retirement is safe")
   })
 }
 
