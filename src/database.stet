@@ -1,11 +1,13 @@
-// The tables.
+// How the database got to be as it is. To see today's tables and triggers, and the reasons for
+// them, read schema.sql. The comments here only say how a step was rolled out, and what has
+// replaced it.
 import server/db
 import server/db_rules
 
 pub type Migrations {}
 
-// At startup the server runs any of these that it hasn't run before. To change a table, add a step
-// at the end, and never edit one that has run.
+// At startup the server runs any of these that it hasn't run before. To change a table, add a list
+// of steps at the end, and bring schema.sql up to date. Never edit a step that has run.
 pub Migrations is db.Schema {
   steps = first_build + one_admin_token + proposals + retirements + member_counts + token_numbers
 }
@@ -67,6 +69,8 @@ const first_build: List<db.Step> = [
       insert into promotion_counter (latest) values (0)
       """,
   ),
+
+  // `version_only_moves_forward_2` has replaced this.
   db_rules.on_update(
     "version_only_moves_forward",
     "version",
@@ -76,6 +80,7 @@ const first_build: List<db.Step> = [
         or old.area = 'stable' and new.area = 'superseded')
       """,
   ),
+
   db.step(
     "create_promotion",
     """
@@ -92,6 +97,8 @@ const first_build: List<db.Step> = [
   ),
   db_rules.on_update("promotion_never_changes", "promotion", "false"),
   db_rules.on_update("move_never_changes", "promotion_move", "false"),
+
+  // `history_accounts_for_area_2` has replaced this.
   db_rules.always(
     "history_accounts_for_area",
     "version",
@@ -100,14 +107,11 @@ const first_build: List<db.Step> = [
       and (area = 'superseded') = exists (select 1 from promotion_move where replaced_id = version.id)
       """,
   ),
+
   db_rules.on_delete("version_is_never_deleted", "version", "false"),
   db_rules.on_delete("promotion_is_never_deleted", "promotion", "false"),
   db_rules.on_delete("move_is_never_deleted", "promotion_move", "false"),
 
-  // These two check a whole insert at once, since db_rules would go row by row and double the
-  // time of a large batch. `xmin` names the transaction that last wrote a row, and a version in
-  // testing or a promotion is only written once. It mustn't be written in a savepoint, which has
-  // its own id.
   db.step(
     "check_new_relations",
     """
@@ -152,7 +156,6 @@ const first_build: List<db.Step> = [
     "new.id = old.id and new.uploaded_by = old.uploaded_by and new.uploaded_at = old.uploaded_at",
   ),
 
-  // Requirements go by name, so a new name would change every version of the package.
   db_rules.on_update(
     "package_keeps_its_name",
     "package",
@@ -190,14 +193,13 @@ const proposals: List<db.Step> = [
       """,
   ),
 
-  // A step that held `account` while it waited for `version` could deadlock with an upload.
+  // This is a step of its own, since one that held `account` while it waited for `version` could
+  // deadlock with an upload.
   db.step(
     "link_proposed_version",
     "alter table proposed_version add foreign key (version_id) references version",
   ),
 
-  // The database makes proposals stale, so that a promotion by an older build does too. Like
-  // every other writer, it locks them last and in order.
   db.step(
     "close_proposals",
     """
@@ -219,8 +221,7 @@ const proposals: List<db.Step> = [
   ),
   db_rules.on_delete("proposal_is_never_deleted", "proposal", "false"),
 
-  // The database ends approvals too. Each of these waits for a promotion that has locked the
-  // proposal, and leaves it alone if that closed it.
+  // `create_member` has replaced this function.
   db.step(
     "handover_ends_approvals",
     """
@@ -241,6 +242,8 @@ const proposals: List<db.Step> = [
         when (new.maintainer_id <> old.maintainer_id) execute function handover_ends_approvals()
       """,
   ),
+
+  // The steps in `token_numbers` have dropped all of this.
   db.step(
     "new_token_ends_approvals",
     """
@@ -263,7 +266,6 @@ const proposals: List<db.Step> = [
       """,
   ),
 
-  // The history's approvers are the proposal's, which stay as they are once it's closed.
   db.step(
     "link_promotion_to_proposal",
     "alter table promotion add column proposal_id bigint unique references proposal",
@@ -275,8 +277,6 @@ const proposals: List<db.Step> = [
     "new.proposal_id = old.proposal_id and new.version_id = old.version_id",
   ),
 
-  // Like `check_new_relations`, these check a whole statement at once. An open proposal's row has
-  // only been written once.
   db.step(
     "check_proposed_versions",
     """
@@ -336,8 +336,8 @@ const proposals: List<db.Step> = [
 ]
 
 const retirements: List<db.Step> = [
-  // A retirement is an entry in the history that names a version, and has no moves. An older
-  // build would show it as an empty promotion, and a mirror would miss it for good.
+  // An older build would show a retirement as an empty promotion, and a mirror would miss it for
+  // good.
   db.step(
     "add_retirements",
     "alter table promotion add column retired_id bigint unique references version",
@@ -395,12 +395,7 @@ const retirements: List<db.Step> = [
 ]
 
 const member_counts: List<db.Step> = [
-  // For each member of an open proposal, how many of its versions they maintain and have
-  // approved. A list reads this in place of the versions. A row only changes under its proposal's
-  // lock.
-  //
-  // It has no foreign keys. They'd slow a handover, and their locks on `account` would let others
-  // put off a token's replacement.
+  // `new_token_lapses_approvals` has replaced `count_approvals` and `dismiss_members`.
   db.step(
     "create_member",
     """
@@ -476,10 +471,7 @@ const member_counts: List<db.Step> = [
 ]
 
 const token_numbers: List<db.Step> = [
-  // A token may have given any number of approvals, so its replacement leaves them where they
-  // are. An account's tokens are numbered, and a member's approvals have lapsed if they were
-  // given with an earlier one. A proposal that closes notes whose had. An older build would show
-  // them as standing.
+  // An older build would show approvals as standing once a new token had ended them.
   db.step("number_tokens", "alter table account add column token_number bigint not null default 0")
     .block_rollback(),
   db.step(
@@ -496,10 +488,6 @@ const token_numbers: List<db.Step> = [
     "new.state <> 'promoted' or cardinality(new.lapsed_approvers) = 0",
   ),
 
-  // A replacement waits for whoever holds that approver. Advisory locks are given out in order,
-  // so others can't keep it waiting. Postgres only has room for so many, so accounts share 64.
-  // A promotion can wait for a cancellation that's queued behind a replacement that waits for it.
-  // Postgres then lets the cancellation go first, after a second, and nothing fails.
   db.step(
     "new_token_lapses_approvals",
     """

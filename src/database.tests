@@ -1,6 +1,6 @@
 import sql
 import server/test_db
-import ./main { with_upgraded_server }
+import ./main { with_server, with_upgraded_server }
 import ./scenes/by_hand { adding_entry, adding_move, at_once, run_sql, storing_token, taking_turn }
 import ./scenes/calls {
   admin, approvers, area, assign, mirrored, proposal, proposal_ids, replace_token, retire,
@@ -8,6 +8,59 @@ import ./scenes/calls {
 }
 
 with main
+
+// ## Today's schema
+
+const described: Sql = embed "schema.sql"
+const described_text: Str = embed "schema.sql"
+
+// Each column, constraint, index, trigger and function in a schema, apart from the library's own.
+fn definitions(schema: Str) -> Set<Text> {
+  rows = test_db.rows("""
+    with own as (
+      select oid, relname from pg_class
+      where relnamespace = {schema}::text::regnamespace and relkind in ('r', 'v') and relname !~ '^st_')
+    select concat_ws(' ', relname, attnum, attname, format_type(atttypid, atttypmod), attnotnull,
+      pg_get_expr(adbin, adrelid))
+    from own join pg_attribute on attrelid = own.oid and attnum > 0
+    left join pg_attrdef on adrelid = attrelid and adnum = attnum
+    union all
+    select relname || ' ' || pg_get_constraintdef(pg_constraint.oid)
+    from own join pg_constraint on conrelid = own.oid and conname !~ '^st_'
+    union all
+    select pg_get_indexdef(indexrelid) from own join pg_index on indrelid = own.oid
+    union all
+    select pg_get_triggerdef(pg_trigger.oid)
+    from own join pg_trigger on tgrelid = own.oid and not tgisinternal and tgname !~ '^st_'
+    union all
+    select pg_get_functiondef(oid) from pg_proc
+    where pronamespace = {schema}::text::regnamespace and proname !~ '^st_'
+    """)
+  Set.of(values(rows).map(it => it.replace("{schema}.", "").words().list().join(" ")))
+}
+
+fn values(rows: [List<Text?>]) -> List<Text> {
+  rows.map(row => copy row[0] else panic("these queries give no nulls"))
+}
+
+test "schema.sql has just what the steps make" {
+  with_server(() => {
+    setup: List<Sql> = ["create schema described", "set local search_path = described"]
+    with db.Pool = db.new_pool(), db.Db = test_db.of_scene() {
+      db.transaction_no_retry(tx => {
+        for statement in setup + described.statements() { tx.execute(db.unchecked(copy statement)) }
+      })
+    }
+
+    (made, shown) = (definitions("public"), definitions("described"))
+    expect not made.is_empty()
+    expect made.difference(shown).keys() == [] and shown.difference(made).keys() == []
+
+    rules = test_db.rows("select substr(proname, 9) from pg_proc where proname ~ '^st_rule_'")
+    named = described_text.lines().filter_map(line => line.strip_prefix("-- rule "))
+    expect named.map(line => Text(line.cut(':').0)).sorted() == values(rules).sorted()
+  })
+}
 
 // ## Upgrading from an older build
 
