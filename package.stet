@@ -7,6 +7,7 @@ limits src/main.stet
 
   // One file says which rows a statement can reach.
   only src/access may use server/tables
+  only src/access, src/approvals may use src/access.member_counts
   only src/promotions may use src/access.versions_to_promote
   only src/retirements may use src/access.version_to_retire
   nobody may use db.unchecked

@@ -285,11 +285,14 @@ pub fn lock_open_proposal(edit tx: Tx, id: Int) -> OpenProposal {
 }
 
 // Keeps the tokens of those who have approved it from being replaced, until the transaction ends.
-// These are the locks that the database's `approver_lock` names.
+//
+// This spells out the database's `approver_lock`, since calling that takes an opt-out from the
+// check on which rows a statement reaches. A test in scenes/approvals.tests fails if the two
+// differ.
 pub fn hold_approvers(edit tx: Tx, id: Int) {
   tx.execute("""
     select pg_advisory_xact_lock_shared(hashtextextended(current_schema() || '.approver', account_id % 64))
-    from {members()} where proposal_id = {id} and approved > 0
+    from {member_counts()} where proposal_id = {id} and approved > 0
     """)
 }
 
@@ -319,11 +322,12 @@ pub fn proposal_to_cancel(
   Proposals.rows().where("id = {id}")
 }
 
-// Only the database's triggers write to this.
-pub type Members {}
-Members is tables.Shared { name = "member" }
+// How many versions each member of an open proposal maintains and has approved. Only the database's
+// triggers write to this.
+pub type MemberCounts {}
+MemberCounts is tables.Shared { name = "member" }
 
-pub fn members() -> sql.Rows<Members> { Members.rows().read_only() }
+pub fn member_counts() -> sql.Rows<MemberCounts> { MemberCounts.rows().read_only() }
 
 pub type ProposedVersions {}
 

@@ -11,6 +11,7 @@ import server/row
 import server/slots
 import server/verbs { Verbs }
 import ./access { Login }
+import ./approvals
 import ./batches { Batch, Item }
 import ./failures
 import ./history
@@ -49,39 +50,12 @@ data Summary is Json, Row {
   waiting_for: List<Text>,
 }
 
-// A member approved with a token that has since been replaced.
-const has_lapsed: Sql = "member.approved > 0 and member.token_number < account.token_number"
-
-data Approver is Row { id: Int }
-
-// Those whose approvals in a proposal no longer count, or didn't when it closed.
-fn lapsed_approvers(id: Int) -> sql.Rows<Approver> {
-  """
-    select account.id
-    from {access.members()} join {access.accounts()} on account.id = member.account_id
-    where member.proposal_id = {id} and {has_lapsed}
-    union all
-    select unnest(proposal.lapsed_approvers) from {access.proposals()} where proposal.id = {id}
-    """
-}
-
-data Awaited is Row { proposal_id: Int, name: Text }
-
-// Whom each proposal waits for. One that isn't open has no rows in `members`.
-fn awaited() -> sql.Rows<Awaited> {
-  """
-    select member.proposal_id, account.name
-    from {access.members()} join {access.accounts()} on account.id = member.account_id
-    where (member.approved < member.maintained or ({has_lapsed}))
-    """
-}
-
 fn summaries() -> sql.Rows<Summary> {
   """
     select proposal.id, opener.name as opened_by, proposal.state, promotion.id as promotion,
       array(
-        select awaited.name from {awaited()} awaited where awaited.proposal_id = proposal.id
-        order by awaited.name collate "C"
+        select awaited.name from {approvals.awaited()} awaited
+        where awaited.proposal_id = proposal.id order by awaited.name collate "C"
       ) as waiting_for
     from {access.proposals()} join {access.accounts()} opener on opener.id = proposal.opened_by
     left join {access.promotions()} on promotion.proposal_id = proposal.id
@@ -105,14 +79,11 @@ fn find(edit tx: Tx, id: Int) -> Proposal {
   summary = error.found(tx.one<Summary>("select * from {summaries()} found where id = {id}"))
   versions = tx.all<Proposed>("""
     select package.name as package, version.number as version, maintainer.name as maintainer,
-      package.maintainer_id, approver.name as approved_by
-    from {access.proposed_versions()}
-    join {access.versions()} on version.id = proposed_version.version_id
+      package.maintainer_id, approval.approved_by
+    from {approvals.by_version(id)} approval
+    join {access.versions()} on version.id = approval.version_id
     join {access.packages()} on package.id = version.package_id
     join {access.accounts()} maintainer on maintainer.id = package.maintainer_id
-    left join {access.accounts()} approver on approver.id = proposed_version.approved_by
-      and approver.id not in (select lapsed.id from {lapsed_approvers(id)} lapsed)
-    where proposed_version.proposal_id = {id}
     order by package.name collate "C"
     """)
   Proposal { summary: Flat(summary), versions }
@@ -151,9 +122,9 @@ fn list(
   var rows = summaries()
   if filter.state is some(state) { rows = rows.where("state = {state}") }
   if filter.waiting_for is some(name) {
-    rows = rows.where(
-      "id in (select awaited.proposal_id from {awaited()} awaited where awaited.name = {name})"
-    )
+    rows = rows.where("""
+      id in (select awaited.proposal_id from {approvals.awaited()} awaited where awaited.name = {name})
+      """)
   }
 
   tx.page<Summary>(rows, "id", paging.page())
@@ -194,11 +165,7 @@ fn set_approver(edit tx: Tx, caller: SignedIn<Login>, id: Int, approver: Int?) -
   access.hold_token(edit tx, caller.id)
   member = access.lock_as_member(edit tx, caller, find_as_member(edit tx, caller, id).packages())
   proposal = access.lock_open_proposal(edit tx, id)
-  tx.execute("""
-    update {access.own_approvals(member, proposal)} set approved_by = {approver}
-    where approved_by is distinct from {approver}
-      or approved_by in (select lapsed.id from {lapsed_approvers(id)} lapsed)
-    """)
+  approvals.set(edit tx, member, proposal, approver)
   find(edit tx, id)
 }
 

@@ -2,7 +2,9 @@
 import sql
 import server/scenarios
 import ../main { with_server }
-import ./by_hand { each_while_uncommitted, storing_token, while_uncommitted, without_waiting }
+import ./by_hand {
+  each_while_uncommitted, run_sql, storing_token, while_uncommitted, without_waiting,
+}
 import ./calls {
   add_administrator, add_maintainer, admin, approve, approvers, assign, batch_body, cancel,
   check_proposal, not_approved, opened, outcome, promote, promote_proposal, proposal, proposal_ids,
@@ -242,5 +244,22 @@ test "a proposal that closes while a token is being replaced shows what came fir
     expect replace_token("ann").status() == 201
     expect approvers(proposal(first)) == ["bob", "cy", "ann"]
     expect approvers(proposal(second)) == ["-", "-", "ann"]
+  })
+}
+
+test "the server holds an approver by the lock that the database's `approver_lock` names" {
+  with_server(() => {
+    _ = run_sql("alter sequence account_id_seq restart with 100")  // Past the number of locks.
+    ann = maintainer_of("ann", ["lib 1"])
+    id = opened(ann, ["lib 1"])
+    expect approve(ann, id).status() == 200
+
+    waited = while_uncommitted("select pg_advisory_xact_lock(approver_lock(100))", () => {
+      start = Clock.monotonic()
+      expect withdraw(ann, id).status() == 200
+      Clock.monotonic() - start
+    })
+
+    expect waited > 1s
   })
 }
