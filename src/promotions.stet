@@ -1,15 +1,15 @@
 // Moves a batch from testing to stable, if the gate allows it.
 import error
-import json { Json }
 import server/db { Tx }
 import server/http { SignedIn }
-import server/slots
 import server/verbs { Verbs }
 import ./access { Login, Mandate, OwnPackage, Turn }
 import ./batches { Batch, find_in_testing, is_batch }
 import ./catalog { Entry }
 import ./gate { Breakage, Refusal }
 import ./history
+import ./queues
+import ./refusals { Refused }
 import ./releases { Release, relation_count }
 import ./versions { Version }
 
@@ -21,14 +21,8 @@ const search_budget = 20_000_000
 // this many takes under 2 GiB.
 const max_relations = 1_000_000
 
-// How long a batch may wait behind others.
-pub const max_wait = 60s
-
-// What a request needs to wait for its turn, read stable and search it.
-pub const limits = http.Options { time_limit: max_wait + 60s, cpu: 20s, memory: 3 << 30 }
-
 pub fn add_routes(edit router: http.Router<Login>) {
-  router.with(http.Options { ..limits, max_body: batches.max_bytes }, group => {
+  router.with(http.Options { ..queues.limits, max_body: batches.max_bytes }, group => {
     group.write("POST /promotions", promote)
   })
 }
@@ -43,22 +37,7 @@ fn promote(caller: SignedIn<Login>, request: http.Request, batch: Batch) -> http
     db.transaction_no_retry returned _ and save returned _
   }
 
-  run_in_queue(tx => try_to_promote(edit tx, caller, request, batch))
-}
-
-// Promotions take turns anyway, so they queue here, where they don't hold a database connection.
-pub fn run_in_queue<E>(
-  attempt: fn(edit Tx) -> history.Promotion fails E | Refused | error.Error,
-) -> http.Response {
-  slots.run_when_free("promotions", () => 1, max_wait, () => {
-    // Only this kind of transaction may call `compute`, which keeps other requests from waiting for
-    // the search. Nothing in it can deadlock, so it needs no retries.
-    promoted = db.transaction_no_retry(tx => attempt(edit tx)) catch Refused(refused) {
-      return http.json(409, json.encode(refused))
-    }
-
-    http.json(201, json.encode(promoted))
-  }) else fail error.unavailable("too many promotions are waiting", code: "busy")
+  queues.change_stable(tx => try_to_promote(edit tx, caller, request, batch))
 }
 
 fn try_to_promote(
@@ -156,7 +135,7 @@ pub fn ask_gate(request: http.Request, change: Change) {
   refusal =
     request.compute(() => gate.refusal(change.before, change.after, search_budget)) else return
   subject: Str = if change.entering.is_empty() { "retirement" } else { "batch" }
-  fail describe(refusal, change.after, change.current + change.entering, subject)
+  fail refusals.describe(refusal, change.after, change.current + change.entering, subject)
 }
 
 fn check_room(relations: Int, room: Int) {
@@ -183,7 +162,7 @@ spec fn was_allowed(entering: [Entry]) -> Bool {
 
 spec fn was_refused(entering: [Entry], refused: Refused) -> Bool {
   any gate.refusal(before, after, budget) returned some(refusal) {
-    is_question(before, after, budget, entering) and reports(refused, refusal, after)
+    is_question(before, after, budget, entering) and refusals.reports(refused, refusal, after)
   }
 }
 
@@ -222,72 +201,4 @@ fn save(edit tx: Tx, turn: Turn, mandate: Mandate, entering: [Entry]) {
   versions = access.versions_to_promote(turn, mandate)
   tx.execute("update {versions} set area = 'superseded' where area = 'stable'")
   tx.must_change("update {versions} set area = 'stable' where id = any({ids})")
-}
-
-data Broken is Json {
-  package: Text,
-  version: Version,
-  maintainer: Text,
-  why: List<Text>,
-  is_cut_short: Bool,
-}
-
-pub type Refused {
-  error: Text,
-  code: Text,
-  would_break: List<Broken>,
-  // The package that the search gave up on. More may break than it had found by then.
-  undecided: Text?,
-}
-
-pub Refused is Json
-
-// It names just the packages that the gate blamed, each with the gate's reasons.
-spec fn reports(refused: Refused, refusal: Refusal, after: [Release]) -> Bool {
-  refused.would_break.size == refusal.broken.size
-    and (every breakage in refusal.broken {
-      any broken in refused.would_break { tells_of(broken, breakage, after) }
-    })
-    and (every broken in refused.would_break {
-      any breakage in refusal.broken { tells_of(broken, breakage, after) }
-    })
-    and refused.code == (if refusal.broken.is_empty() { "undecided" } else { "would_break" })
-    and (refused.undecided is none) == (refusal.gave_up_on is none)
-}
-
-spec fn tells_of(broken: Broken, breakage: Breakage, after: [Release]) -> Bool {
-  after.get(breakage.package) is some(release)
-    and broken.package == release.name
-    and broken.version == release.version
-    and broken.why == breakage.why.reasons
-}
-
-// `entries` has a version of each package in `after`.
-fn describe(refusal: Refusal, after: [Release], entries: [Entry], subject: Str) -> Refused {
-  claim reports(result, refusal, after)
-
-  maintainers = Map.of(entries, entry => (Text(entry.package), entry.maintainer))
-  broken = refusal.broken.map(breakage => {
-    release = after[breakage.package]
-    Broken {
-      package: release.name,
-      version: release.version,
-      maintainer: maintainers.get(release.name) else panic("each release came from an entry"),
-      why: breakage.why.reasons,
-      is_cut_short: breakage.why.is_cut_short,
-    }
-  })
-
-  (code, message) = if broken.is_empty() {
-    ("undecided", "the search ran out of steps before it could tell whether this {subject} is safe")
-  } else {
-    ("would_break", "this {subject} would leave packages in stable that can't be installed")
-  }
-
-  Refused {
-    error: message,
-    code,
-    would_break: broken.sorted_by(it => it.package[..]),
-    undecided: refusal.gave_up_on.map(package => copy after[package].name),
-  }
 }

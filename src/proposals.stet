@@ -8,7 +8,6 @@ import server/db { Page, Tx }
 import server/http { Created, SignedIn }
 import server/owned
 import server/row
-import server/slots
 import server/verbs { Verbs }
 import ./access { Login }
 import ./approvals
@@ -16,7 +15,8 @@ import ./batches { Batch, Item }
 import ./failures
 import ./history
 import ./names { Name }
-import ./promotions { Refused }
+import ./promotions
+import ./queues
 import ./versions { Version }
 
 pub fn add_routes(edit router: http.Router<Login>) {
@@ -24,7 +24,7 @@ pub fn add_routes(edit router: http.Router<Login>) {
     group.change("POST /proposals", open)
   })
 
-  router.with(promotions.limits, group => {
+  router.with(queues.limits, group => {
     group.write("POST /proposals/:id/promote", promote)
     group.read("GET /proposals/:id/check", check_safety)
   })
@@ -223,7 +223,7 @@ fn promote(caller: SignedIn<Login>, request: http.Request, id: Int) -> http.Resp
     // These refusals come before `busy`, and needn't wait in the queue.
     seen = db.snapshot(tx => find_as_member(edit tx, caller, id))
     seen.check_approved()
-    promotions.run_in_queue(tx => try_to_promote(edit tx, caller, request, id, seen.packages()))
+    queues.change_stable(tx => try_to_promote(edit tx, caller, request, id, seen.packages()))
   } catch NotApproved(refusal) {
     http.json(409, json.encode(refusal))
   }
@@ -271,8 +271,7 @@ fn try_to_promote(
 
 data Safe is Json { is_safe: Bool }
 
-// A check takes no lock, and has a queue of its own, so that promotions don't wait for it. It needs
-// as much memory as they do, so only one runs at a time.
+// A check takes no lock, so promotions don't wait for it.
 fn check_safety(_: SignedIn<Login>, request: http.Request, id: Int) -> http.Response {
   claim access.wait_for_turn never called and access.lock_as_member never called
 
@@ -291,17 +290,14 @@ fn check_safety(_: SignedIn<Login>, request: http.Request, id: Int) -> http.Resp
   // These refusals come before `busy`.
   db.snapshot(tx => find(edit tx, id)).check_open()
 
-  slots.run_when_free("checks", () => 1, promotions.max_wait, () => {
+  queues.answer_in_turn(:checks, () => {
     change = db.snapshot(tx => {
       proposal = find(edit tx, id)
       proposal.check_open()
       promotions.read_change(edit tx, proposal.batch())
     })
 
-    promotions.ask_gate(request, change) catch Refused(refused) {
-      return http.json(409, json.encode(refused))
-    }
-
+    promotions.ask_gate(request, change)
     http.json(200, json.encode(Safe { is_safe: true }))
-  }) else fail error.unavailable("too many checks are waiting", code: "busy")
+  })
 }

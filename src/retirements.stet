@@ -10,11 +10,13 @@ import ./failures
 import ./gate
 import ./history
 import ./names { Name }
-import ./promotions { Change, Refused }
+import ./promotions { Change }
+import ./queues
+import ./refusals { Refused }
 import ./versions { Version }
 
 pub fn add_routes(edit router: http.Router<Login>) {
-  router.with(promotions.limits, group => {
+  router.with(queues.limits, group => {
     group.write("POST /packages/:name/versions/:version/retire", retire)
   })
 }
@@ -34,7 +36,7 @@ fn retire(
     db.transaction_no_retry returned _ and save returned _
   }
 
-  promotions.run_in_queue(tx => try_to_retire(edit tx, caller, request, Item {
+  queues.change_stable(tx => try_to_retire(edit tx, caller, request, Item {
     package: name,
     version,
   }))

@@ -31,9 +31,15 @@ pub fn expect_to_break(rule: Str, statement: Sql) {
 pub const head_start = 400ms
 
 // Runs `action` while another connection is partway through a transaction that has run `statement`.
-// That commits two seconds after it began.
-pub fn while_uncommitted<T: Copy + Owned>(statement: Sql, action: fn() -> T) -> T {
-  with db.Pool = db.new_pool(), db.Db = test_db.of_scene() {
+// That commits `hold` after it began.
+pub fn while_uncommitted<T: Copy + Owned>(
+  statement: Sql,
+  hold: Duration = 2s,
+  action: fn() -> T,
+) -> T {
+  var connection = test_db.of_scene()
+  connection.idle_transaction_timeout = hold + 1s
+  with db.Pool = db.new_pool(), db.Db = connection {
     results = tasks.map_index(2, at => {
       if at == 1 {
         wait(head_start)
@@ -42,7 +48,7 @@ pub fn while_uncommitted<T: Copy + Owned>(statement: Sql, action: fn() -> T) -> 
 
       db.transaction_no_retry(tx => {
         _ = tx.execute_and_count(db.unchecked(copy statement))
-        wait(2s)
+        wait(hold)
       })
 
       none

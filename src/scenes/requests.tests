@@ -1,6 +1,11 @@
-// How large a request may be, and what happens if it's sent twice.
+// How large a request may be, how long it may wait, and what happens if it's sent twice.
+import tasks
+import server/scenarios { wait }
 import ../main { with_server }
-import ./calls { add_maintainer, admin, assign, batch_body, opened, outcome, promote, proposal }
+import ./by_hand { head_start, while_uncommitted }
+import ./calls {
+  add_maintainer, admin, assign, batch_body, check_proposal, opened, outcome, promote, proposal,
+}
 import ./setups { maintainer_of }
 
 with main
@@ -17,6 +22,20 @@ test "an upload may be 64 KiB, and a proposal or a promotion 1 MiB" {
       expect ann.post(path, body.pad_end(limit + 1)).status() == 413
       expect ann.post(path, body.pad_end(limit)).status() == 201
     }
+  })
+}
+
+test "a promotion or a check that waits for over a minute behind another gets `busy`" {
+  is_check = each(true, false)
+  with_server(() => {
+    ann = maintainer_of("ann", ["lib 1"]).with_timeout(2m)
+    id = opened(ann, ["lib 1"])
+    found = while_uncommitted("lock table relation", 70s, () => tasks.map_index(2, at => {
+      wait(head_start * at)
+      outcome(if is_check { check_proposal(ann, id) } else { promote(ann, ["lib 1"]) })
+    }))
+
+    expect found == [if is_check { "200" } else { "201" }, "503 busy"]
   })
 }
 
