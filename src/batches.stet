@@ -1,4 +1,4 @@
-// The versions that a promotion or a proposal names.
+// The versions that a promotion, a proposal or a retirement names.
 import error
 import json { Json }
 import server/db { Tx }
@@ -35,7 +35,7 @@ pub spec fn is_batch(entries: [Entry], batch: Batch) -> Bool {
 pub fn find_in_testing(edit tx: Tx, batch: Batch) -> List<Entry> {
   claim if succeeds { is_batch(result, batch) }
 
-  found = look_up(edit tx, batch)
+  found = look_up(edit tx, batch.versions)
   batch.versions.map(item => {
     entry = found.get((item.package, item.version)) else fail no_such_version(item.package)
     if entry.area != :testing {
@@ -50,22 +50,22 @@ pub fn find_in_testing(edit tx: Tx, batch: Batch) -> List<Entry> {
 }
 
 // Fails with 404 if one of the packages doesn't exist, or else if one of the versions doesn't.
-pub fn check_uploaded(edit tx: Tx, batch: Batch) {
-  names = batch.packages()
+pub fn check_uploaded(edit tx: Tx, items: [Item]) {
+  names = items.map(item => item.package)
   known = Set.of(tx.all<Text>("select name from {access.packages()} where name = any({names})"))
   for name in names {
     if not known.has(name) { fail failures.no_such_package(name) }
   }
 
-  found = look_up(edit tx, batch)
-  for item in batch.versions {
+  found = look_up(edit tx, items)
+  for item in items {
     if not found.has((item.package, item.version)) { fail no_such_version(item.package) }
   }
 }
 
-fn look_up(edit tx: Tx, batch: Batch) -> Map<(Name, Version), Entry> {
-  names = batch.packages()
-  numbers = batch.versions.map(item => "{item.version}")
+fn look_up(edit tx: Tx, items: [Item]) -> Map<(Name, Version), Entry> {
+  names = items.map(item => item.package)
+  numbers = items.map(item => "{item.version}")
   rows = tx.all<Entry>("""
     select entry.* from {catalog.entries(access.versions())} entry
     join unnest({names}::text[], {numbers}::text[]) item (package, version) using (package, version)

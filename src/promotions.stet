@@ -1,25 +1,17 @@
 // Moves a batch from testing to stable, if the gate allows it.
-import error
 import server/db { Tx }
 import server/http { SignedIn }
 import server/verbs { Verbs }
 import ./access { Login, Mandate, OwnPackage, Turn }
 import ./batches { Batch, find_in_testing, is_batch }
 import ./catalog { Entry }
-import ./gate { Breakage, Refusal }
+import ./changes
+import ./gate
 import ./history
 import ./queues
 import ./refusals { Refused }
 import ./releases { Release, relation_count }
 import ./versions { Version }
-
-// The steps that one search may take, which is a second or two of work.
-const search_budget = 20_000_000
-
-// Each promotion reads all of stable, even one that would make it smaller. So if stable outgrew a
-// request's memory, it could never be changed again. With the longest names and ranges, replacing
-// this many takes under 2 GiB.
-const max_relations = 1_000_000
 
 pub fn add_routes(edit router: http.Router<Login>) {
   router.with(http.Options { ..queues.limits, max_body: batches.max_bytes }, group => {
@@ -67,7 +59,8 @@ fn try_to_promote(
   move_batch(edit tx, request, turn, :own(packages), batch)
 }
 
-// With the turn held, stable can't change between here and the commit.
+// A proposal's batch moves by this too. With the turn held, stable can't change between here and
+// the commit.
 pub fn move_batch(
   edit tx: Tx,
   request: http.Request,
@@ -86,7 +79,7 @@ pub fn move_batch(
   // Stable never grows past its limit.
   claim before save(_, _, _, _) {
     any gate.refusal(before, after, _) returned none {
-      relation_count(after) <= max(max_relations, relation_count(before))
+      relation_count(after) <= max(changes.max_relations, relation_count(before))
     }
   }
 
@@ -102,51 +95,10 @@ pub fn move_batch(
     }
   }
 
-  change = read_change(edit tx, batch)
-  ask_gate(request, change)
-  save(edit tx, turn, mandate, change.entering)
+  (entering, change) = changes.read_batch(edit tx, batch)
+  changes.ask_gate(request, change)
+  save(edit tx, turn, mandate, entering)
   history.find(edit tx, turn.number)
-}
-
-// Stable as it is, and as it would be with a batch or after a retirement, in which nothing enters.
-pub data Change {
-  current: List<Entry>,
-  entering: List<Entry>,
-  before: List<Release>,
-  after: List<Release>,
-}
-
-// Fails if one of the versions isn't in testing, or if stable has no room for them.
-pub fn read_change(edit tx: Tx, batch: Batch) -> Change {
-  entering = find_in_testing(edit tx, batch)
-  current = catalog.stable_entries(edit tx)
-  before = catalog.releases_of(edit tx, current)
-
-  // The batch is counted before it's read, since it too could be larger than memory.
-  room = max(max_relations, relation_count(before))
-  check_room(catalog.count_relations(edit tx, entering), room)
-  after = gate.with_batch(before, catalog.releases_of(edit tx, entering))
-  check_room(relation_count(after), room)
-  Change { current, entering, before, after }
-}
-
-// Fails with `Refused` unless the gate allows the change.
-pub fn ask_gate(request: http.Request, change: Change) {
-  refusal =
-    request.compute(() => gate.refusal(change.before, change.after, search_budget)) else return
-  subject: Str = if change.entering.is_empty() { "retirement" } else { "batch" }
-  fail refusals.describe(refusal, change.after, change.current + change.entering, subject)
-}
-
-fn check_room(relations: Int, room: Int) {
-  claim succeeds == (relations <= room)
-
-  if relations > room {
-    fail error.conflict(
-      "stable can't hold this many requirements, conflicts and virtual names",
-      code: "stable_full",
-    )
-  }
 }
 
 spec fn are_own(packages: [OwnPackage], caller: SignedIn<Login>, batch: Batch) -> Bool {
@@ -168,7 +120,7 @@ spec fn was_refused(entering: [Entry], refused: Refused) -> Bool {
 
 // `before` is stable as it was read, and `after` is that with the releases of `entering`.
 spec fn is_question(before: [Release], after: [Release], budget: Int, entering: [Entry]) -> Bool {
-  budget == search_budget
+  budget == changes.search_budget
     and (any catalog.stable_entries(_) returned current { were_read(before, current) })
     and any gate.with_batch(stable, added) returned outcome {
       identical(stable, before) and were_read(added, entering) and identical(outcome, after)

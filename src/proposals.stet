@@ -12,6 +12,7 @@ import server/verbs { Verbs }
 import ./access { Login }
 import ./approvals
 import ./batches { Batch, Item }
+import ./changes
 import ./failures
 import ./history
 import ./names { Name }
@@ -135,7 +136,7 @@ fn list(
 // A proposal needn't be safe, and opening one approves nothing.
 fn open(caller: SignedIn<Login>, edit tx: Tx, batch: Batch) -> Created<Proposal> {
   access.hold_token(edit tx, caller.id)
-  batches.check_uploaded(edit tx, batch)
+  batches.check_uploaded(edit tx, batch.versions)
   member = access.lock_as_member(edit tx, caller, batch.packages())
 
   // With their packages locked, these stay in testing until a promotion can see the proposal.
@@ -242,7 +243,7 @@ fn try_to_promote(
       and any access.lock_open_proposal(_, asked) returned _ { asked == id }
   }
 
-  claim before promotions.read_change(_, _) { access.wait_for_turn returned _ }
+  claim before changes.read_batch(_, _) { access.wait_for_turn returned _ }
 
   // What moves is just this proposal's batch, and each version's maintainer has approved it.
   claim before promotions.move_batch(_, _, turn, mandate, batch) {
@@ -277,27 +278,27 @@ fn check_safety(_: SignedIn<Login>, request: http.Request, id: Int) -> http.Resp
 
   // It only says that a proposal is safe if the gate, asked as a promotion asks it, allowed that
   // batch.
-  claim before promotions.read_change(_, batch) {
+  claim before changes.read_batch(_, batch) {
     any find(_, asked) returned proposal { asked == id and proposal.is_of(batch) }
   }
 
-  claim before promotions.ask_gate(_, change) {
-    any promotions.read_change(_, _) returned found { identical(found, change) }
+  claim before changes.ask_gate(_, change) {
+    any changes.read_batch(_, _) returned found { identical(found.1, change) }
   }
 
-  claim if succeeds and result.status != 409 { promotions.ask_gate returned _ }
+  claim if succeeds and result.status != 409 { changes.ask_gate returned _ }
 
   // These refusals come before `busy`.
   db.snapshot(tx => find(edit tx, id)).check_open()
 
   queues.answer_in_turn(:checks, () => {
-    change = db.snapshot(tx => {
+    (_, change) = db.snapshot(tx => {
       proposal = find(edit tx, id)
       proposal.check_open()
-      promotions.read_change(edit tx, proposal.batch())
+      changes.read_batch(edit tx, proposal.batch())
     })
 
-    promotions.ask_gate(request, change)
+    changes.ask_gate(request, change)
     http.json(200, json.encode(Safe { is_safe: true }))
   })
 }

@@ -1,16 +1,14 @@
 // Takes a version out of stable and puts nothing in its place, if the gate allows it.
-import error
 import server/db { Tx }
 import server/http { SignedIn }
 import server/verbs { Verbs }
 import ./access { Login, OwnPackage, Turn }
-import ./batches { Batch, Item }
+import ./batches { Item }
 import ./catalog { Entry }
-import ./failures
+import ./changes
 import ./gate
 import ./history
 import ./names { Name }
-import ./promotions { Change }
 import ./queues
 import ./refusals { Refused }
 import ./versions { Version }
@@ -67,20 +65,13 @@ fn try_to_retire(
   claim if fails Refused(_) { save never called }
 
   access.hold_token(edit tx, caller.id)
-  batches.check_uploaded(edit tx, Batch { versions: [item] })
+  batches.check_uploaded(edit tx, [item])
   package = access.lock_own_packages(edit tx, caller, [item.package])[0]
   turn = access.wait_for_turn(edit tx, caller)
 
   // With the turn held, stable can't change between here and the commit.
-  (staying, leaving) = set_apart(catalog.stable_entries(edit tx), item)
-
-  // The gate compares packages by position. With this one last, the rest keep theirs, and so only
-  // its dependents are searched.
-  current = staying + [leaving]
-  before = catalog.releases_of(edit tx, current)
-  after = copy before[..staying.size]
-  promotions.ask_gate(request, Change { current, entering: [], before, after })
-
+  (leaving, change) = changes.read_retirement(edit tx, item)
+  changes.ask_gate(request, change)
   save(edit tx, turn, package, leaving)
   history.find(edit tx, turn.number)
 }
@@ -102,16 +93,6 @@ spec fn ends_with_leaving(entries: [Entry], stable: [Entry], leaving: Entry) -> 
   any at in 0..stable.size {
     stable[at] == leaving and entries == stable[..at] + stable[at + 1..] + [leaving]
   }
-}
-
-// Returns the rest of stable, and the item's entry. Fails with 409 if it isn't there.
-fn set_apart(stable: [Entry], item: Item) -> (List<Entry>, Entry) {
-  at = stable.find_where(entry => entry.package == item.package and entry.version == item.version)
-    else fail failures.about(
-      item.package,
-      error.conflict("that version isn't in stable", code: "not_in_stable"),
-    )
-  (stable[..at] + stable[at + 1..], stable[at])
 }
 
 fn save(edit tx: Tx, turn: Turn, package: OwnPackage, leaving: Entry) {
