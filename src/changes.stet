@@ -4,14 +4,12 @@ import error
 import server/db { Tx }
 import server/http
 import ./batches { Batch, Item }
+import ./budgets
 import ./catalog { Entry }
 import ./failures
 import ./gate
 import ./refusals
 import ./releases { Release, relation_count }
-
-// The steps that one search may take, which is a second or two of work.
-pub const search_budget = 20_000_000
 
 // Each promotion reads all of stable, even one that would make it smaller. So if stable outgrew a
 // request's memory, it could never be changed again. With the longest names and ranges, replacing
@@ -76,7 +74,7 @@ fn set_apart(stable: [Entry], item: Item) -> (List<Entry>, Entry) {
 
 // Fails with `Refused` unless the gate allows the change.
 pub fn ask_gate(request: http.Request, change: Change) {
-  refusal =
-    request.compute(() => gate.refusal(change.before, change.after, search_budget)) else return
+  refusal = request.compute(() => gate.refusal(change.before, change.after, budgets.search_steps))
+    else return
   fail refusals.describe(refusal, change.after, change.entries, change.kind.name)
 }

@@ -1,4 +1,5 @@
 // Decides whether stable may change. Nothing here reads the database.
+import ./budgets
 import ./dependents { Walk, depends_on, leads_to }
 import ./drop_in { is_drop_in }
 import ./explain { Explanation }
@@ -61,14 +62,16 @@ pub spec fn is_all_installable(stable: [Release]) -> Bool {
 pub data Breakage { package: Size, why: Explanation }
 pub data Refusal { broken: List<Breakage>, gave_up_on: Size? }
 
-// A refusal names everything that would break. These are shared out among their explanations, but
-// the one that gives the cause may have this many to itself.
-const reasons_in_all = 10_000
+// The explanation that gives a refusal's cause may have this many sentences.
+const max_reasons_of_cause = 10_000
+
+// A refusal names everything that would break, so the other explanations share these out.
+const shared_reasons = 10_000
 const min_reasons_each = 3
 
 // Returns none if stable may go from `before` to `after`. It only searches for the packages that
 // the change could affect, so one that's slow to decide doesn't hold up unrelated batches. A
-// drop-in needs no search at all.
+// drop-in needs no search at all. budgets.stet says how `budget` is spent.
 pub fn refusal(before: [Release], after: [Release], budget: Int) -> Refusal? {
   // A change that's allowed leaves every package installable.
   claim if result is none and is_all_installable(before) { is_all_installable(after) }
@@ -104,7 +107,7 @@ pub fn refusal(before: [Release], after: [Release], budget: Int) -> Refusal? {
 
   at_risk = packages_at_risk(before, after)
   var known = Lessons(after)
-  var findings = search.run(after, edit known, at_risk, budget, filling_budget: budget / 2)
+  var findings = search.run(after, edit known, at_risk, budget, budgets.filling_steps(budget))
 
   // A hard package can be easy beside the one before it, and filling may have taken that one away.
   if findings.gave_up_on is not none and findings.has_filled {
@@ -151,7 +154,12 @@ fn breakages(known: Lessons) -> List<Breakage> {
   var broken = List<Breakage>()
   for id in 0..known.learned.size {
     package = known.broken_by(id) else continue
-    share = if cause == id { reasons_in_all } else { max(reasons_in_all / count, min_reasons_each) }
+    share = if cause == id {
+      max_reasons_of_cause
+    } else {
+      max(shared_reasons / count, min_reasons_each)
+    }
+
     broken.push(Breakage { package, why: explain.why(known, id, share) })
   }
 

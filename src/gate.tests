@@ -124,7 +124,7 @@ test "very many broken packages can share a reason that involves very many other
   stable = all(["x 1", "y 1", "hub 1, requires v"])
     + List.filled_by(2_000, at => release("p{at} 1, provides v, requires y"))
     + List.filled_by(200_000, at => release("u{at} 1, requires x, requires hub"))
-  refused = refusal(stable, with_batch(stable, all(["y 2, conflicts x"])), 20_000_000)
+  refused = refusal(stable, with_batch(stable, all(["y 2, conflicts x"])), budgets.search_steps)
     else panic("it should be refused")
   expect refused.broken.size == 200_000
   expect sizes_unless_cut_to_three(refused) == [2_004]
@@ -239,10 +239,8 @@ fn apps_by_turns(count: Int, rivals: [Str]) -> List<Release> {
   List.filled_by(count, at => release("app-{at + 1} 1, requires {rivals[at % rivals.size]}"))
 }
 
-const servers_budget = 20_000_000
-
 // Asks as a retirement does.
-fn retiring(stable: [Release], name: Str, budget: Int = servers_budget) -> Refusal? {
+fn retiring(stable: [Release], name: Str, budget: Int = budgets.search_steps) -> Refusal? {
   staying = stable.filter(it => it.name != name)
   refusal(staying + stable.filter(it => it.name == name), staying, budget)
 }
@@ -252,12 +250,12 @@ test "changes under apps that need two desktops by turns are decided" {
     + all(["gnome 1, requires base-500, conflicts kde", "kde 1, requires base-500"])
     + apps_by_turns(8_000, ["gnome", "kde"])
   with_iconv = with_batch(stable, all(["glibc 1.1, provides libc, provides iconv"]))
-  expect refusal(stable, with_iconv, servers_budget) is none
+  expect refusal(stable, with_iconv, budgets.search_steps) is none
   expect retiring(with_iconv, "musl") is none
 
   stable = with_iconv.filter(it => it.name != "musl")
   after = with_batch(stable, all(["glibc 2, provides libc, conflicts kde"]))
-  refused = refusal(stable, after, servers_budget) else panic("it should be refused")
+  refused = refusal(stable, after, budgets.search_steps) else panic("it should be refused")
   expect refused.gave_up_on is none
   expect refused.broken.map(it => copy after[it.package].name).sorted()
     == (List.filled_by(4_000, at => "app-{2 * at + 2}") + ["kde"]).sorted()
@@ -318,10 +316,10 @@ test "with a few rivals over a shared base, no order of uploads makes a safe cha
   var rng = random.new(7)
   for _ in 0..20 {
     var stable = any_rivalry(edit rng)
-    expect retiring(stable, "musl", servers_budget / 20) is none
-    expect retiring(stable.reversed(), "musl", servers_budget / 20) is none
+    expect retiring(stable, "musl", budgets.search_steps / 20) is none
+    expect retiring(stable.reversed(), "musl", budgets.search_steps / 20) is none
     rng.shuffle(edit stable)
-    expect retiring(stable, "musl", servers_budget / 20) is none
+    expect retiring(stable, "musl", budgets.search_steps / 20) is none
   }
 }
 

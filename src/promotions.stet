@@ -4,6 +4,7 @@ import server/http { SignedIn }
 import server/verbs { Verbs }
 import ./access { Login, Mandate, OwnPackage, Turn }
 import ./batches { Batch, find_in_testing, is_batch }
+import ./budgets
 import ./catalog { Entry }
 import ./changes
 import ./gate
@@ -120,7 +121,7 @@ spec fn was_refused(entering: [Entry], refused: Refused) -> Bool {
 
 // `before` is stable as it was read, and `after` is that with the releases of `entering`.
 spec fn is_question(before: [Release], after: [Release], budget: Int, entering: [Entry]) -> Bool {
-  budget == changes.search_budget
+  budget == budgets.search_steps
     and (any catalog.stable_entries(_) returned current { were_read(before, current) })
     and any gate.with_batch(stable, added) returned outcome {
       identical(stable, before) and were_read(added, entering) and identical(outcome, after)

@@ -6,6 +6,7 @@
 // lessons.stet. All that's proved here is that it doesn't give up on simple packages.
 part proofs/search
 
+import ./budgets
 import ./lessons { Clash, Lessons, Obstacle }
 import ./name_index { NameIndex, offers }
 import ./releases { Need, Relation, Release }
@@ -95,9 +96,8 @@ pub fn run(
     if is_covered[package] or search.places[package] is not none { continue }
     var outcome = search.add(edit lessons, package)
     if outcome == :blocked and search.verdicts[package] is none {
-      // A few rivals only need a few installations, so the first ones are worth more trouble.
       (cost, count) = (steps_at_start - search.steps_left, 1 + findings.installations.size)
-      patience = max(cost, filling_budget / count / count) / 4
+      patience = budgets.patience(cost, count, filling_budget)
       size = search.chosen.size
       search.fill(edit lessons, wanted[at + 1..], is_covered, patience)
       if search.chosen.size > size { findings.has_filled = true }
