@@ -4,7 +4,7 @@
 //
 // Its installations are checked by installs.stet, and it can only blame a package through
 // lessons.stet. All that's proved here is that it doesn't give up on simple packages.
-part proofs/search
+part filling, proofs/search
 
 import ./budgets
 import ./lessons { Clash, Lessons, Obstacle }
@@ -46,8 +46,12 @@ type Search {
   // How many lessons each package is in.
   troubles: List<Int>,
   steps_left: Int,
-  // `fill` has a budget of its own, so that a package is never given up on because that was tried.
-  filling_steps_left: Int,
+  // The installations that are finished, and for each package, whether it's in one of them.
+  installations: List<List<Size>> = [],
+  is_covered: List<Bool>,
+  // What `steps_left` was when the present installation began.
+  steps_at_start: Int,
+  filling: Filling,
 }
 
 type Outcome = added | blocked | out_of_steps
@@ -83,90 +87,47 @@ pub fn run(
     waiting: List.filled(stable.size, []),
     troubles: List.filled(stable.size, 0),
     steps_left: budget,
-    filling_steps_left: filling_budget,
+    is_covered: List.filled(stable.size, false),
+    steps_at_start: budget,
+    filling: Filling { budget: filling_budget, steps_left: filling_budget },
   }
 
-  var findings = Findings {}, is_covered = List.filled(stable.size, false)
-  var steps_at_start = budget
   for at, package in wanted {
     // `enough_steps` covers what's set aside for every package, so there are steps to spare at
     // first.
     invariant if is_easy { search.is_calm(lessons) and search.spare_steps() >= 0 }
 
-    if is_covered[package] or search.places[package] is not none { continue }
+    if search.has_installed(package) { continue }
     var outcome = search.add(edit lessons, package)
     if outcome == :blocked and search.verdicts[package] is none {
-      (cost, count) = (steps_at_start - search.steps_left, 1 + findings.installations.size)
-      patience = budgets.patience(cost, count, filling_budget)
-      size = search.chosen.size
-      search.fill(edit lessons, wanted[at + 1..], is_covered, patience)
-      if search.chosen.size > size { findings.has_filled = true }
-      steps_at_start = search.steps_left
-      installation = search.take_installation()
-      for member in installation { is_covered[member] = true }
-      findings.installations.push(installation)
+      search.fill(edit lessons, wanted[at + 1..])
+      search.finish_installation()
       outcome = search.add(edit lessons, package)
     }
 
-    if outcome == :out_of_steps {
-      findings.gave_up_on = package
-      return findings
-    }
+    if outcome == :out_of_steps { return search.findings(gave_up_on: package) }
   }
 
-  findings.installations.push(search.take_installation())
-  findings
+  search.finish_installation()
+  search.findings(gave_up_on: none)
 }
 
-// Adds those of `later` that fit, so that they don't have to build this installation again. It
-// stops once it has taken `patience` steps without adding one, so it costs little where nothing
-// fits.
-fn Search.fill(edit self, edit lessons: Lessons, later: [Size], is_covered: [Bool], patience: Int) {
-  from constants
-  claim identical(lessons.stable, old lessons.stable)
-
-  (own_steps, lesson_count) = (@steps_left, lessons.learned.size)
-  var wasted = 0
-  for package in later {
-    allowed = min(patience - wasted, @filling_steps_left)
-    if allowed <= 0 { break }
-
-    @steps_left = allowed - 1
-    size = @chosen.size
-    if not is_covered[package] and @places[package] is none {
-      if @add(edit lessons, package) == :out_of_steps { @undo_to(size) }
-    }
-
-    spent = allowed - @steps_left
-    @filling_steps_left -= spent
-    wasted = if @chosen.size > size { 0 } else { wasted + spent }
-  }
-
-  // What it learned is mostly about this installation, and could hide a more useful lesson later.
-  @forget_lessons(edit lessons, lesson_count)
-  @steps_left = own_steps
+// Whether the package is in the present installation, or in one that's finished.
+fn Search.has_installed(self, package: Size) -> Bool {
+  @is_covered[package] or @places[package] is not none
 }
 
-// Keeps only the first `count` lessons.
-fn Search.forget_lessons(edit self, edit lessons: Lessons, count: Size) {
-  from constants
-  claim identical(lessons.stable, old lessons.stable)
+// Keeps the chosen packages as an installation, and starts an empty one.
+fn Search.finish_installation(edit self) {
+  installation = @chosen.map(choice => choice.package)
+  for package in installation { @is_covered[package] = true }
+  @installations.push(installation)
+  @undo_to(0)
+  @steps_at_start = @steps_left
+}
 
-  var involved = Set<Size>()
-  for lesson in lessons.learned[count..] {
-    if lesson.packages is [broken] { @verdicts[broken] = none }
-    for package in lesson.packages {
-      @troubles[package] -= 1
-      involved.add(package)
-    }
-  }
-
-  for package in involved {
-    @filling_steps_left -= @waiting[package].size
-    @waiting[package].retain(id => id < count)
-  }
-
-  lessons.keep_first(count)
+fn Search.findings(take self, gave_up_on: Size?) -> Findings {
+  Findings { installations: take @installations, gave_up_on, has_filled: @filling.has_added }
 }
 
 // Adds a package and all that it needs. If it's blocked, the chosen packages are as they were.
@@ -357,10 +318,4 @@ fn Search.undo_to(edit self, count: Size) {
   }
 
   @chosen.truncate(count)
-}
-
-fn Search.take_installation(edit self) -> List<Size> {
-  installation = @chosen.map(choice => choice.package)
-  @undo_to(0)
-  installation
 }
