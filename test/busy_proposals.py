@@ -9,7 +9,7 @@ import sys
 from concurrent.futures import ThreadPoolExecutor
 
 sys.dont_write_bytecode = True
-from harness import ADMIN, running
+from harness import ADMIN, batch, running
 
 STEPS = int(os.environ.get("STEPS", 200))
 NAMES = ["ann", "bob", "cy"]
@@ -41,8 +41,8 @@ with running(0) as first, running(1) as second, ThreadPoolExecutor(8) as pool:
             step, name = rng.randrange(12), rng.choice(NAMES)
             if step < 2 or not ids:
                 version = str(len(promoted) % STEPS)
-                items = [{"package": it, "version": version} for it in rng.sample(PACKAGES, 2)]
-                reply = call(tokens[name], "POST", "/proposals", {"versions": items})
+                versions = dict.fromkeys(rng.sample(PACKAGES, 2), version)
+                reply = call(tokens[name], "POST", "/proposals", batch(versions))
                 ids.extend([reply["id"]] if "id" in reply else [])
                 continue
 

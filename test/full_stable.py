@@ -3,7 +3,6 @@
 import itertools
 import string
 import sys
-from concurrent.futures import ThreadPoolExecutor
 
 sys.dont_write_bytecode = True
 from harness import running
@@ -14,26 +13,22 @@ NAMES = ["".join(letters) for letters in itertools.chain(*SHORT)][:11_000]
 BATCH = 45
 ALLOWED, FULL = (201, None), (409, "stable_full")
 
-with running() as server, ThreadPoolExecutor(3) as pool:
+with running() as server:
     ann, eve = server.add_maintainer("ann"), server.add_maintainer("eve")
     server.assign("lone-lib", "ann")
-
-    def add(package, provides=NAMES, **relations):
-        server.assign(package, "eve")
-        server.upload(eve, package, "1", provides=provides, **relations)
-        return package
 
     def outcome(token, batch, version):
         status, reply = server.promote(token, batch, version)
         return status, reply.get("code")
 
     for round, expected in enumerate([ALLOWED, ALLOWED, FULL]):
-        batch = list(pool.map(add, [f"wide-{round}-{number}" for number in range(BATCH)]))
-        assert outcome(eve, batch, "1") == expected, round
+        wide = {f"wide-{round}-{number}": {"provides": NAMES} for number in range(BATCH)}
+        assert outcome(eve, server.add_all(eve, wide, "1"), "1") == expected, round
 
     # Those came to 990,000, and it holds just a million.
     other = {"name": "other"}
-    assert outcome(eve, [add("the-last", NAMES[:9_999], conflicts=[other])], "1") == ALLOWED
+    server.add_all(eve, {"the-last": {"provides": NAMES[:9_999], "conflicts": [other]}}, "1")
+    assert outcome(eve, ["the-last"], "1") == ALLOWED
     server.upload(ann, "lone-lib", "2", conflicts=[other])
     assert outcome(ann, ["lone-lib"], "2") == FULL
 

@@ -1,16 +1,11 @@
 #!/usr/bin/env python3
 """A change would break 3,400 apps, and each way of asking for it is told the cause."""
 import sys
-from concurrent.futures import ThreadPoolExecutor
 
 sys.dont_write_bytecode = True
-from harness import running
+from harness import requiring, running
 
 APPS = [f"app-{number}" for number in range(1, 3_401)]
-
-
-def requiring(*names):
-    return {"requires": [{"name": name} for name in names]}
 
 
 def cause(answer):
@@ -23,30 +18,21 @@ def cause(answer):
 with running() as server:
     ann, bob = server.add_maintainer("ann"), server.add_maintainer("bob")
 
-    def ship(token, maintainer, version, packages):
-        def add(name):
-            server.assign(name, maintainer)
-            server.upload(token, name, version, **packages[name])
-
-        with ThreadPoolExecutor(3) as pool:
-            list(pool.map(add, packages))
-        return server.promote(token, packages, version)
-
-    assert ship(ann, "ann", "1", {"ssl": {}, "tls": {}})[0] == 201
+    assert server.ship(ann, {"ssl": {}, "tls": {}}, "1")[0] == 201
     ways = {"http": "ssl", "web": "http", "smtp": "tls", "mail": "smtp"}
     bobs = {name: requiring(needed) for name, needed in ways.items()}
-    assert ship(bob, "bob", "1", bobs | {app: requiring("web", "mail") for app in APPS})[0] == 201
+    assert server.ship(bob, bobs | {app: requiring("web", "mail") for app in APPS}, "1")[0] == 201
 
     conflict = "ssl 2.0.0 conflicts with tls, and so with tls 1.0.0"
-    refusal = ship(ann, "ann", "2", {"ssl": {"conflicts": [{"name": "tls"}]}})
+    refusal = server.ship(ann, {"ssl": {"conflicts": [{"name": "tls"}]}}, "2")
     assert len(cause(refusal)) == 7 and conflict in cause(refusal), cause(refusal)
 
-    opened = server.must(ann, "POST", "/proposals", {"versions": [{"package": "ssl", "version": "2"}]})
-    path = f"/proposals/{opened['id']}"
-    server.must(ann, "POST", f"{path}/approval")
+    id = server.propose(ann, {"ssl": "2"})
+    server.approve(ann, id)
+    path = f"/proposals/{id}"
     assert server.call(ann, "GET", f"{path}/check") == refusal
     assert server.call(ann, "POST", f"{path}/promote") == refusal
 
-    assert ship(ann, "ann", "1", {"libressl": {"provides": ["ssl"]}})[0] == 201
+    assert server.ship(ann, {"libressl": {"provides": ["ssl"]}}, "1")[0] == 201
     assert server.call(ann, "POST", f"{path}/promote")[0] == 201
     assert conflict in cause(server.retire(ann, "libressl", "1"))

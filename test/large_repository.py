@@ -6,24 +6,16 @@ PACKAGES sets its size. Debian has about 60,000.
 import os
 import random
 import sys
-import time
 from concurrent.futures import ThreadPoolExecutor
 
 sys.dont_write_bytecode = True
-from harness import running
+from harness import requiring, running, timed
 
 COUNT = int(os.environ.get("PACKAGES", 10_000))
 BATCH = 28_000  # As many as fit in a request.
 SERVICES = 50
 PROVIDERS = 5
 rng = random.Random(1)
-
-
-def timed(what, action):
-    start = time.monotonic()
-    result = action()
-    print(f"{what}: {time.monotonic() - start:.2f} s", flush=True)
-    return result
 
 
 def relations(number):
@@ -50,17 +42,8 @@ def relations(number):
 with running() as server, ThreadPoolExecutor(24) as pool:
     ann = server.add_maintainer("ann")
 
-    def add_all(releases):
-        def add(release):
-            server.assign(release[0], "ann")
-            server.upload(ann, release[0], "1", **release[1])
-
-        with ThreadPoolExecutor(4) as uploaders:
-            list(uploaders.map(add, releases))
-        return [name for name, _ in releases]
-
-    releases = [(f"p{number}", relations(number)) for number in range(COUNT)]
-    names = timed(f"uploading {COUNT}", lambda: add_all(releases))
+    releases = {f"p{number}": relations(number) for number in range(COUNT)}
+    names = timed(f"uploading {COUNT}", lambda: server.add_all(ann, releases, "1"))
     for start in range(0, COUNT, BATCH):
         batch = names[start : start + BATCH]
         status, reply = timed(f"promoting {len(batch)}", lambda: server.promote(ann, batch, "1"))
@@ -82,9 +65,9 @@ with running() as server, ThreadPoolExecutor(24) as pool:
     assert timed("retiring a provider", lambda: server.retire(ann, "p1", "1"))[0] == 201
 
     # The largest upload, and then more promotions at once than there are database connections.
-    wide = add_all([("wide", {"requires": [{"name": name} for name in names[300:3_800]]})])
+    wide = server.add_all(ann, {"wide": requiring(*names[300:3_800])}, "1")
     assert timed("promoting one", lambda: server.promote(ann, wide, "1"))[0] == 201
-    leaves = add_all([(f"leaf{number}", {"requires": [{"name": "p0"}]}) for number in range(20)])
+    leaves = server.add_all(ann, {f"leaf{number}": requiring("p0") for number in range(20)}, "1")
     replies = pool.map(lambda leaf: server.promote(ann, [leaf], "1")[0], leaves)
     timed("a read meanwhile", lambda: server.must(ann, "GET", "/packages/p0"))
     assert timed("20 promotions at once", lambda: list(replies)) == [201] * 20
@@ -92,11 +75,11 @@ with running() as server, ThreadPoolExecutor(24) as pool:
     assert timed("20 lists of dependents at once", lambda: list(replies)) == [200] * 20
 
     # Thirteen pigeons in twelve holes use up the search's budget.
-    puzzle = [("loft", {"requires": [{"name": f"pigeon{pigeon}"} for pigeon in range(13)]})]
+    puzzle = {"loft": requiring(*[f"pigeon{pigeon}" for pigeon in range(13)])}
     for pigeon in range(13):
         for hole in range(12):
             offers = [f"pigeon{pigeon}", f"hole{hole}"]
-            puzzle.append((f"in{pigeon}-{hole}", {"provides": offers, "conflicts": [{"name": offers[1]}]}))
-    batch = add_all(puzzle)
+            puzzle[f"in{pigeon}-{hole}"] = {"provides": offers, "conflicts": [{"name": offers[1]}]}
+    batch = server.add_all(ann, puzzle, "1")
     status, reply = timed("giving up", lambda: server.promote(ann, batch, "1"))
     assert (status, reply["code"], reply["undecided"]) == (409, "undecided", "loft"), reply

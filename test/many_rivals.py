@@ -1,37 +1,21 @@
 #!/usr/bin/env python3
 """A library gets a patch release, though it has more dependents than the search could decide."""
 import sys
-from concurrent.futures import ThreadPoolExecutor
 
 sys.dont_write_bytecode = True
-from harness import running
+from harness import running, shared_base
 
 LIB = {"name": "lib", "range": {"at_least": "1", "below": "2"}}
 KERNEL = {"requires": [{"name": "base-500"}], "provides": ["kernel"], "conflicts": [{"name": "kernel"}]}
 
-
-def base(number):
-    earlier = range(max(number - 10, 1), number)
-    return {"requires": [LIB] + [{"name": f"base-{other}"} for other in earlier]}
-
-
-with running() as server, ThreadPoolExecutor(3) as pool:
-    tokens = {name: server.add_maintainer(name) for name in ("ann", "bob")}
-
-    def ship(maintainer, version, packages):
-        def add(name):
-            server.assign(name, maintainer)
-            server.upload(tokens[maintainer], name, version, **packages[name])
-
-        list(pool.map(add, packages))
-        status, reply = server.promote(tokens[maintainer], packages, version)
-        assert status == 201, (status, str(reply)[:500])
-        return reply["versions"]
-
-    ship("ann", "1", {"lib": {}})
-    ship("bob", "1", {f"base-{number}": base(number) for number in range(1, 501)})
+with running() as server:
+    ann, bob = server.add_maintainer("ann"), server.add_maintainer("bob")
+    assert server.ship(ann, {"lib": {}}, "1")[0] == 201
+    assert server.ship(bob, shared_base(LIB), "1")[0] == 201
     for start in range(1, 5_001, 1_000):
-        ship("bob", "1", {f"kernel-{number}": KERNEL for number in range(start, start + 1_000)})
+        kernels = {f"kernel-{number}": KERNEL for number in range(start, start + 1_000)}
+        assert server.ship(bob, kernels, "1")[0] == 201
 
-    moved = ship("ann", "1.0.1", {"lib": {}})
-    assert moved == [{"package": "lib", "version": "1.0.1", "replaced": "1.0.0"}], moved
+    status, reply = server.ship(ann, {"lib": {}}, "1.0.1")
+    assert status == 201, (status, str(reply)[:500])
+    assert reply["versions"] == [{"package": "lib", "version": "1.0.1", "replaced": "1.0.0"}], reply

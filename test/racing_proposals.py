@@ -6,7 +6,7 @@ import time
 from concurrent.futures import ThreadPoolExecutor
 
 sys.dont_write_bytecode = True
-from harness import ADMIN, running
+from harness import ADMIN, batch, running
 
 ROUNDS = 90
 OLD_SSL, NEW_SSL = {"at_least": "1", "below": "2"}, {"at_least": "3"}
@@ -38,11 +38,11 @@ with running(0) as first, running(1) as second, ThreadPoolExecutor(2) as pool:
         assert first.promote(ann, [ssl], "1")[0] == first.promote(bob, [curl], "7")[0] == 201
 
         # The promotion makes the other two stale, and a rival locks them too.
-        batch = {"versions": [{"package": ssl, "version": "3"}, {"package": curl, "version": "8"}]}
-        paths = [f"/proposals/{first.must(ann, 'POST', '/proposals', batch)['id']}" for _ in range(3)]
-        for path in paths:
+        ids = [first.propose(ann, {ssl: "3", curl: "8"}) for _ in range(3)]
+        for id in ids:
             for token in [ann, bob]:
-                first.must(token, "POST", f"{path}/approval")
+                first.approve(token, id)
+        paths = [f"/proposals/{id}" for id in ids]
         path = paths[1]
 
         request = {
@@ -50,7 +50,7 @@ with running(0) as first, running(1) as second, ThreadPoolExecutor(2) as pool:
             "handover": (ADMIN, "PUT", f"/packages/{curl}", {"maintainer": "dee"}),
             "new token": (ADMIN, "POST", "/accounts/bob/token"),
             "cancellation": (ADMIN, "POST", f"{path}/cancel"),
-            "other batch": (bob, "POST", "/promotions", {"versions": [{"package": wget, "version": "1"}]}),
+            "other batch": (bob, "POST", "/promotions", batch({wget: "1"})),
             "same proposal": (bob, "POST", f"{path}/promote"),
         }[rival]
 
