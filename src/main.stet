@@ -11,6 +11,7 @@ import server/db { Db }
 import server/http
 import ./access { Login, Role }
 import ./accounts
+import ./approvals
 import ./catalog
 import ./database
 import ./failures
@@ -30,7 +31,7 @@ claim never uses Db.write except [
   catalog.add,
   promotions.save,
   proposals.open,
-  proposals.set_approver,
+  approvals.set,
   proposals.cancel,
   retirements.save,
   access.wait_for_turn,
