@@ -1,11 +1,12 @@
 // How long the search may take. It counts steps and not time, so the same change always gets the
-// same answer. Changing any number here changes which are `undecided`.
+// same answer. Each number here has a say in which changes are `undecided`.
 //
 // A run of the search has a budget, and half as much again for filling its installations. If it
 // gives up after filling one, the gate runs it again, with the same budget and no filling. So
 // giving up can take two and a half budgets in all.
 
-// The server's budget for one run, which is a second or two of work.
+// The server's budget for one run, which is a second or two of work. README.md says what it's
+// enough for.
 pub const search_steps = 20_000_000
 
 // These are apart from the budget, so that filling never uses up steps that a package needed.
