@@ -274,7 +274,7 @@ These times are from a small machine.
 
 | Request | Time |
 |-|-|
-| A promotion, a retirement or a list of dependents | A second or two with 60,000 stable packages, and a few seconds when stable is full |
+| A promotion, a retirement or a list of dependents | A second or two with 60,000 stable packages, or about four if the search has to work round rivals. A few seconds when stable is full |
 | A batch of 28,000 versions | Up to ten seconds |
 | A search that gives up | A few seconds, and up to ten on the largest repositories |
 | Promoting a proposal | About two seconds for 10,000 versions, and six for 28,000 |
